@@ -1,0 +1,59 @@
+// A fretted instrument, and where on it each pitch can be played.
+import ./pitch { Note, Pitch }
+
+// A fret raises a string by at least a semitone, and no two pitches are more than 119 apart.
+pub type Fret = Int where 0 <= it <= 119
+
+// `nut` is the fret where the string starts: 0 for most strings, and 5 for a banjo's short one.
+pub data String { open: Note, nut: Fret = 0 }
+
+pub data Instrument {
+  strings: List<String>,  // The first is string 1, the top line of the tablature.
+  semitones: List<u16>,   // How far above a full-length open string each fret is, from fret 0.
+} where 2 <= semitones.size <= 120, every string in strings { string.nut < semitones.size }
+
+// Fret 0 is the open string. Other frets are counted along the neck, even on a short string.
+pub data Place { string: Size, fret: Fret }
+
+// `steps` has the semitones from each fret to the next, and repeats along the neck. It's [1] for
+// most instruments.
+pub fn fret_semitones(fret_count: Fret, steps: [u8]) -> List<u16> {
+  require steps.size > 0
+  claim result.size == fret_count + 1
+
+  var semitones: List<u16> = [0]
+  for fret in 0..fret_count { semitones.push(semitones[fret] + steps[fret % steps.size]) }
+  semitones
+}
+
+pub fn Instrument.last_fret(self) -> Fret { @semitones.size - 1 }
+
+// Whether the instrument has this string and fret, and they give exactly this pitch.
+pub spec fn Instrument.sounds(self, string: Int, fret: Int, pitch: Int) -> Bool {
+  if not 0 <= string < @strings.size { return false }
+  String { open, nut } = @strings[string]
+  if fret == 0 { return open.pitch == pitch }
+  nut < fret < @semitones.size and open.pitch + @semitones[fret] - @semitones[nut] == pitch
+}
+
+pub spec fn Instrument.can_play(self, pitch: Int) -> Bool {
+  any string in 0..@strings.size {
+    any fret in 0..@semitones.size { @sounds(string, fret, pitch) }
+  }
+}
+
+pub fn Instrument.places(self, pitch: Pitch) -> List<Place> {
+  claim every place in result { @sounds(place.string, place.fret, pitch) }
+  claim if result.is_empty() { not @can_play(pitch) }
+
+  var places = List<Place>()
+  for index, string in @strings {
+    if string.open.pitch == pitch { places.push(Place { string: index, fret: 0 }) }
+    wanted = pitch - string.open.pitch + @semitones[string.nut]
+    for fret in string.nut + 1..@semitones.size {
+      if @semitones[fret] == wanted { places.push(Place { string: index, fret }) }
+    }
+  }
+
+  places
+}

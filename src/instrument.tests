@@ -1,0 +1,34 @@
+import ./samples { banjo, note, string }
+
+// Strings are numbered from 1 here, as a player numbers them.
+fn places_of(instrument: Instrument, name: Str) -> List<(Int, Int)> {
+  instrument.places(note(name).pitch).map(place => (place.string + 1, Int(place.fret)))
+}
+
+test "a pitch is found on every string that has it" {
+  expect places_of(banjo(), "G4") == [(1, 5), (2, 8), (3, 12), (4, 17), (5, 0)]
+  expect places_of(banjo(), "D3") == [(4, 0)]
+  expect places_of(banjo(), "C6") == [(1, 22), (5, 22)]
+}
+
+test "a short string's frets are counted along the neck, and it has none below its nut" {
+  expect places_of(banjo(), "A4").has((5, 7))
+  expect places_of(banjo(), "F#4").all(place => place.0 != 5)
+}
+
+test "a pitch outside the range has no place" {
+  expect places_of(banjo(), each("C#3", "C#6")).is_empty()
+}
+
+test "a dulcimer has only the notes of its scale" {
+  dulcimer = Instrument {
+    strings: [string("D4")],
+    semitones: fret_semitones(9, [2, 2, 1, 2, 2, 1, 2]),
+  }
+
+  for fret, name in ["D4", "E4", "F#4", "G4", "A4", "B4", "C5", "D5", "E5", "F#5"] {
+    expect places_of(dulcimer, name) == [(1, fret)]
+  }
+
+  expect places_of(dulcimer, "F4").is_empty()
+}

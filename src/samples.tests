@@ -1,0 +1,15 @@
+// Instruments that several modules' tests use.
+import ./instrument { Fret, Instrument, String, fret_semitones }
+import ./pitch { Note, parse_note }
+
+pub fn note(name: Str) -> Note { parse_note(name) else panic("a test has a bad note") }
+
+pub fn string(name: Str, nut: Fret = 0) -> String { String { open: note(name), nut } }
+
+// A five-string banjo in open G.
+pub fn banjo() -> Instrument {
+  Instrument {
+    strings: [string("D4"), string("B3"), string("G3"), string("D3"), string("G4", 5)],
+    semitones: fret_semitones(22, [1]),
+  }
+}
