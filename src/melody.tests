@@ -1,26 +1,22 @@
-fn melody_of(text: Str) -> List<Event> {
-  var melody = Melody.new()
-  for word in text.words() { melody.add_word(word, 1) }
-  melody.events
-}
+import ./samples { events_of }
 
 test "a length holds until the next one" {
-  lengths = melody_of("G4 A4:1/2 B4 r | r:1.5 C5 D5:.25").map(event => beats_text(event.length))
+  lengths = events_of("G4 A4:1/2 B4 r | r:1.5 C5 D5:.25").map(event => beats_text(event.length))
   expect lengths == ["1", "1/2", "1/2", "1/2", "3/2", "3/2", "1/4"]
 }
 
 test "a bar line with no notes before it starts no bar" {
-  expect melody_of("| G4 A4 | | B4 | r |").map(event => event.bar) == [1, 1, 2, 3]
+  expect events_of("| G4 A4 | | B4 | r |").map(event => event.bar) == [1, 1, 2, 3]
 }
 
 test "a bad length is refused" {
   beats = each("", "0", "-1", "1/0", "1/11", "0.333", "10001", "1/2/3", ".", "9223372036854775807")
-  expect melody_of("G4:{beats}") fails :not_a_length
+  expect events_of("G4:{beats}") fails :not_a_length
 }
 
 test "a length reads back as it's written" (length: Length) {
   expect parse_length(beats_text(length)) == length
 }
 
-expect melody_of("G4 H4") fails :not_a_note
-expect melody_of("r")[0].note is none
+expect events_of("G4 H4") fails :not_a_note
+expect events_of("r")[0].note is none

@@ -1,5 +1,6 @@
-// Instruments that several modules' tests use.
+// Instruments and melodies that several modules' tests use.
 import ./instrument { Fret, Instrument, String, fret_semitones }
+import ./melody { Event, Melody }
 import ./pitch { Note, parse_note }
 
 pub fn note(name: Str) -> Note { parse_note(name) else panic("a test has a bad note") }
@@ -12,4 +13,10 @@ pub fn banjo() -> Instrument {
     strings: [string("D4"), string("B3"), string("G3"), string("D3"), string("G4", 5)],
     semitones: fret_semitones(22, [1]),
   }
+}
+
+pub fn events_of(text: Str) -> List<Event> {
+  var melody = Melody.new()
+  for word in text.words() { melody.add_word(word, 1) }
+  melody.events
 }

@@ -1,0 +1,125 @@
+import random
+import ./instrument { String, fret_semitones }
+import ./melody { ticks_per_beat }
+import ./pitch { Note }
+import ./samples { banjo, events_of, string }
+
+// Writes each note as string/fret/finger.
+fn fingered(melody: Str, instrument: Instrument = banjo(), reach: Reach = 4) -> Text {
+  search(events_of(melody), instrument, reach)
+    .map(step => match step {
+      :play(grip) => "{grip.string + 1}/{grip.fret}/{grip.finger}"
+      :rest => "r"
+      :unplayable => "?"
+    })
+    .join(" ")
+}
+
+test "a banjo's G scale uses the open strings and stays low" {
+  expect fingered("G3 A3 B3 C4 D4 E4 F#4 G4") == "3/0/0 3/2/2 2/0/0 2/1/1 1/0/0 1/2/2 1/4/4 5/0/0"
+}
+
+test "a note that's out of range stays in its place, unplayed" {
+  expect fingered("C3 D3 r D6") == "? 4/0/0 r ?"
+  expect fingered("C3 r") == "? r"
+  expect fingered("") == ""
+}
+
+fn positions(melody: Str, reach: Reach) -> List<Int> {
+  one_string = Instrument { strings: [string("C4")], semitones: fret_semitones(12, [1]) }
+  search(events_of(melody), one_string, reach).filter_map(step => {
+    if step is :play(grip) { Int(grip.position) } else { none }
+  })
+}
+
+test "a longer reach saves a shift" {
+  expect positions("C#4 F4", 5) == [1, 1]
+  expect positions("C#4 F4", 4) == [1, 3]
+}
+
+test "the hand moves during a rest, ahead of the note that needs it" {
+  expect positions("C#4 r E4 G4", 4) == [1, 4, 4]
+}
+
+test "an awkward shift is put after a long note" {
+  late = positions("C#4:1/2 E4:2 G4:1/2", 4)
+  expect late[0] == late[1] and late[1] != late[2]
+  early = positions("C#4:2 E4:1/2 G4", 4)
+  expect early[0] != early[1] and early[1] == early[2]
+}
+
+// A small random world, in which notes often have several places and sometimes have none.
+type SmallPitch = Int where 59 <= it <= 71
+type SmallNut = Int where 0 <= it <= 2
+type SmallReach = Int where 1 <= it <= 5
+type SmallStrings = List<(SmallPitch, SmallNut)> where 1 <= it.size <= 3
+type SmallMelody = List<SmallPitch?> where it.size <= 7
+const small_fret_count = 7
+
+// Tries every string, fret and hand position for every note, and returns the fewest awkward shifts.
+// `held_at` is the hand's position if the previous note was a pressed one.
+fn fewest_awkward(melody: [SmallPitch?], strings: SmallStrings, reach: Int, held_at: Int?) -> Int {
+  if melody.is_empty() { return 0 }
+  pitch = melody[0] else return fewest_awkward(melody[1..], strings, reach, none)
+  var counts = List<Int>()
+  if strings.any(((open, _)) => open == pitch) {
+    counts.push(fewest_awkward(melody[1..], strings, reach, none))
+  }
+
+  frets = strings
+    .filter(((open, nut)) => open < pitch and nut + pitch - open <= small_fret_count)
+    .map(((open, nut)) => nut + pitch - open)
+  for position in 1..=small_fret_count {
+    if not frets.any(fret => position <= fret < position + reach) { continue }
+    shifts = if held_at is none or held_at == position { 0 } else { 1 }
+    counts.push(shifts + fewest_awkward(melody[1..], strings, reach, position))
+  }
+
+  counts.min() else fewest_awkward(melody[1..], strings, reach, none)
+}
+
+fn awkward_shifts_chosen(melody: SmallMelody, strings: SmallStrings, reach: SmallReach) -> Int {
+  instrument = Instrument {
+    strings: strings.map(((pitch, nut)) => String { open: Note { pitch, name: "" }, nut }),
+    semitones: fret_semitones(small_fret_count, [1]),
+  }
+
+  events = melody.map(written => Event {
+    note: written.map(pitch => Note { pitch, name: "" }),
+    length: ticks_per_beat,
+  })
+
+  steps = search(events, instrument, reach)
+  var awkward = 0
+  for at in 1..steps.size {
+    if steps[at - 1] is :play(from) and steps[at] is :play(to) {
+      if from.fret > 0 and from.position != to.position { awkward += 1 }
+    }
+  }
+
+  awkward
+}
+
+test "no fingering has fewer awkward shifts" (
+  melody: SmallMelody,
+  strings: SmallStrings,
+  reach: SmallReach,
+) {
+  expect awkward_shifts_chosen(melody, strings, reach)
+    == fewest_awkward(melody, strings, reach, none)
+}
+
+// Generated melodies are mostly too short or too easy to need a shift.
+test "nor on melodies that leap about" {
+  var rng = random.new(1), shifting = 0
+  for _ in 0..300 {
+    strings: SmallStrings = [(60, 0), (rng.between(60, 66), rng.below(3))]
+    melody = List<SmallPitch?>.filled_by(7, _ => rng.between(60, 70))
+    reach = rng.between(1, 4)
+    fewest = fewest_awkward(melody, strings, reach, none)
+    expect awkward_shifts_chosen(melody, strings, reach) == fewest
+    if fewest > 0 { shifting += 1 }
+  }
+
+  expect shifting > 150
+}
