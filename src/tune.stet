@@ -1,0 +1,167 @@
+// A tune's file: settings such as `reach: 4`, one to a line, and the melody on the other lines.
+import ./hand { Reach }
+import ./instrument { Fret, Instrument, String, fret_semitones }
+import ./melody { Event, Melody }
+import ./pitch { parse_note }
+
+pub type Tempo = Int where 1 <= it <= 10_000  // Beats a minute.
+
+pub data Tune {
+  title: Text,
+  instrument: Instrument,
+  reach: Reach,
+  tempo: Tempo,
+  events: List<Event>,
+}
+
+pub table Setting | wanted: Str {
+  title           | "a line of text"
+  strings         | "the open strings' notes, with string 1 last, as in G4@5 D3 G3 B3 D4"
+  frets           | "the number of frets, from 1 to 119"
+  steps           | "the semitones from each fret to the next, from 1 to 12, as in 2 2 1 2 2 1 2"
+  reach           | "the number of frets that your hand covers, from 1 to 119"
+  tempo           | "the beats in a minute, from 1 to 10000"
+}
+
+pub type Mistake =
+  | not_a_note(line: Int, word: Text)
+  | not_a_length(line: Int, word: Text)
+  | unknown_setting(line: Int, name: Text)
+  | bad_setting(line: Int, Setting)
+  | repeated_setting(line: Int, Setting)
+  | missing_setting(Setting)
+  | nut_past_frets(name: Text, nut: Fret)
+  | no_notes
+
+pub fn Mistake.message(self) -> Text {
+  match self {
+    :not_a_note(line, word) =>
+      "line {line}: {word} isn't a note from C0 to B9 (as in F#4), a rest (r) or a bar line (|)"
+    :not_a_length(line, word) =>
+      "line {line}: {word} needs a usual length in beats after its colon, such as 2, 1/3 or 1.5"
+    :unknown_setting(line, name) => {
+      known = Setting.all.map(setting => setting.name).join(", ")
+      "line {line}: {name} isn't one of the settings: {known}"
+    }
+    :bad_setting(line, setting) => "line {line}: {setting.name} has to be {setting.wanted}"
+    :repeated_setting(line, setting) => "line {line}: {setting.name} is set twice"
+    :missing_setting(setting) =>
+      "the tune needs a line with \"{setting.name}:\" and {setting.wanted}"
+    :nut_past_frets(name, nut) =>
+      "the {name} string starts at fret {nut}, which is past the last fret"
+    :no_notes => "the tune has no notes"
+  }
+}
+
+type Settings {
+  title: Text = "",
+  strings: List<String>? = none,
+  frets: Fret? = none,
+  steps: List<u8> = [1],
+  reach: Reach? = none,
+  tempo: Tempo = 100,
+}
+
+// Returns none if the value doesn't suit the setting.
+fn Settings.with_value(self, setting: Setting, value: Str) -> Settings? {
+  plain = without_comment(value)
+  match setting {
+    // A title may well contain a #, as in "Study #2".
+    :title => Settings { ..self, title: try parse_title(value) }
+    :strings => Settings { ..self, strings: try parse_strings(plain) }
+    :frets => Settings { ..self, frets: try parse_fret_count(plain) }
+    :steps => Settings { ..self, steps: try parse_steps(plain) }
+    :reach => Settings { ..self, reach: try Reach.of(try plain.to_int()) }
+    :tempo => Settings { ..self, tempo: try Tempo.of(try plain.to_int()) }
+  }
+}
+
+fn parse_title(text: Str) -> Text? {
+  if text.char_list().any(char => char.is_unsafe_to_print()) { none } else { text }
+}
+
+// Tunings are written with string 1 last, as in a guitar's E2 A2 D3 G3 B3 E4.
+fn parse_strings(text: Str) -> List<String>? {
+  var strings = List<String>()
+  for word in text.words() {
+    (name, start) = word.cut('@')
+    nut = try Fret.of(try (start else "0").to_int())
+    strings.push(String { open: try parse_note(name), nut })
+  }
+
+  if strings.is_empty() { none } else { strings.reversed() }
+}
+
+fn parse_fret_count(text: Str) -> Fret? {
+  count = try Fret.of(try text.to_int())
+  if count == 0 { none } else { count }
+}
+
+fn parse_steps(text: Str) -> List<u8>? {
+  var steps = List<u8>()
+  for word in text.words() {
+    step = try word.to_int()
+    if not 1 <= step <= 12 { return none }
+    steps.push(u8(step))
+  }
+
+  if steps.is_empty() { none } else { steps }
+}
+
+// A comment starts at a # that begins a word, since any other # is a sharp.
+fn without_comment(line: Str) -> Text {
+  words = line.words().list()
+  words[..words.find_where(word => word.starts_with("#")) else words.size].join(" ")
+}
+
+// Splits a setting's line into its name and value. A note can have a colon too, as in G4:2, but
+// then the name has a digit, or is a rest's single letter.
+fn cut_setting(line: Str) -> (Str, Str)? {
+  (before, some(value)) = line.cut(':') else return none
+  name = before.trim()
+  if name.size < 3 or not name.bytes.all(byte => byte.is_letter()) { return none }
+  (name, value.trim())
+}
+
+pub fn parse(text: Str) -> Tune {
+  var settings = Settings {}, seen = List<Setting>(), melody = Melody.new()
+  for index, content in text.trim_prefix("\u{FEFF}").lines() {
+    line = index + 1
+    if cut_setting(content) is some((name, value)) {
+      setting = Setting.from_name(name.lower_ascii()) else fail Mistake.unknown_setting(line, name)
+      if seen.has(setting) { fail Mistake.repeated_setting(line, setting) }
+      seen.push(setting)
+      settings = settings.with_value(setting, value) else fail Mistake.bad_setting(line, setting)
+    } else {
+      add_words(edit melody, without_comment(content), line)
+    }
+  }
+
+  assemble(settings, melody.events)
+}
+
+fn add_words(edit melody: Melody, words: Str, line: Int) {
+  for word in words.words() {
+    melody.add_word(word, line) catch problem {
+      fail match problem {
+        :not_a_note => Mistake.not_a_note(line, word)
+        :not_a_length => Mistake.not_a_length(line, word)
+      }
+    }
+  }
+}
+
+// The strings, the frets and the reach have no defaults, since a wrong guess would give a fingering
+// that she can't play.
+fn assemble(settings: Settings, events: [Event]) -> Tune {
+  strings = settings.strings else fail Mistake.missing_setting(:strings)
+  frets = settings.frets else fail Mistake.missing_setting(:frets)
+  reach = settings.reach else fail Mistake.missing_setting(:reach)
+  if strings.first_where(string => string.nut > frets) is some(string) {
+    fail Mistake.nut_past_frets(string.open.name, string.nut)
+  }
+
+  if events.all(event => event.note is none) { fail Mistake.no_notes }
+  instrument = Instrument { strings, semitones: fret_semitones(frets, settings.steps) }
+  Tune { title: settings.title, instrument, reach, tempo: settings.tempo, events }
+}
