@@ -57,3 +57,15 @@ pub fn Instrument.places(self, pitch: Pitch) -> List<Place> {
 
   places
 }
+
+// Explains why a pitch has no place.
+pub fn Instrument.why_unplayable(self, pitch: Pitch) -> Str {
+  top = @semitones[@last_fret()]
+  if @strings.all(string => pitch < string.open.pitch) {
+    "it's below the lowest string"
+  } else if @strings.all(string => pitch > string.open.pitch + top - @semitones[string.nut]) {
+    "it's above the highest fret"
+  } else {
+    "no string has a fret for it"
+  }
+}

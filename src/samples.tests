@@ -2,6 +2,8 @@
 import ./instrument { Fret, Instrument, String, fret_semitones }
 import ./melody { Event, Melody }
 import ./pitch { Note, parse_note }
+import ./score { Score }
+import ./tune
 
 pub fn note(name: Str) -> Note { parse_note(name) else panic("a test has a bad note") }
 
@@ -20,3 +22,9 @@ pub fn events_of(text: Str) -> List<Event> {
   for word in text.words() { melody.add_word(word, 1) }
   melody.events
 }
+
+// One string, tuned to C4, so that each note has just one place.
+pub const one_string = "strings: C4\nfrets: 12\nreach: 4\n"
+pub const open_g_banjo = "strings: G4@5 D3 G3 B3 D4\nfrets: 22\nreach: 4\n"
+
+pub fn score_of(text: Str) -> Score { Score(tune.parse(text)) }

@@ -63,7 +63,7 @@ type Settings {
 }
 
 // Returns none if the value doesn't suit the setting.
-fn Settings.with_value(self, setting: Setting, value: Str) -> Settings? {
+fn Settings.with_value(take self, setting: Setting, value: Str) -> Settings? {
   plain = without_comment(value)
   match setting {
     // A title may well contain a #, as in "Study #2".

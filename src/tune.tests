@@ -1,6 +1,4 @@
-import ./samples { banjo }
-
-const banjo_lines = "strings: G4@5 D3 G3 B3 D4\nfrets: 22\nreach: 4\n"
+import ./samples { banjo, open_g_banjo }
 
 test "a tune with every part" {
   tune = parse("""
@@ -22,16 +20,16 @@ test "a tune with every part" {
 }
 
 test "a file from Windows reads the same" {
-  text = banjo_lines + "G4 A4\n"
+  text = open_g_banjo + "G4 A4\n"
   expect parse("\u{FEFF}" + text.replace("\n", "\r\n")) == parse(text)
 }
 
 test "a mistake names its line" {
-  expect parse(banjo_lines + "G4 G") fails :not_a_note(4, "G")
-  expect parse(banjo_lines + "F#:2") fails :not_a_note(4, "F#:2")
-  expect parse(banjo_lines + "\nG4:0") fails :not_a_length(5, "G4:0")
-  expect parse(banjo_lines + "capo: 2") fails :unknown_setting(4, "capo")
-  expect parse(banjo_lines + "reach: 5") fails :repeated_setting(4, :reach)
+  expect parse(open_g_banjo + "G4 G") fails :not_a_note(4, "G")
+  expect parse(open_g_banjo + "F#:2") fails :not_a_note(4, "F#:2")
+  expect parse(open_g_banjo + "\nG4:0") fails :not_a_length(5, "G4:0")
+  expect parse(open_g_banjo + "capo: 2") fails :unknown_setting(4, "capo")
+  expect parse(open_g_banjo + "reach: 5") fails :repeated_setting(4, :reach)
 }
 
 test "a bad value is refused" {
@@ -57,4 +55,4 @@ test "nothing about the instrument or the hand is guessed" {
 }
 
 expect parse("strings: G4@5\nfrets: 4\nreach: 4\nG4") fails :nut_past_frets("G4", 5)
-expect parse(banjo_lines + "r | r") fails :no_notes
+expect parse(open_g_banjo + "r | r") fails :no_notes

@@ -1,0 +1,70 @@
+// A tune with its fingering. Everything that's printed, drawn or played is made from a Score.
+import ./effort { Approach, Shift, shift_between }
+import ./fingering { Step, is_faithful, search }
+import ./hand { Grip }
+import ./tune { Tune }
+
+pub type Score { pub readonly tune: Tune, pub readonly steps: List<Step> }
+  claim @steps.size == @tune.events.size
+  // Each note is played at its written pitch and within reach, unless no string and fret has it.
+  claim every at, step in @steps {
+    is_faithful(step, @tune.events[at], @tune.instrument, @tune.reach)
+  }
+
+pub fn Score.new(take tune: Tune) -> Score {
+  claim identical(result.tune, old tune)
+
+  steps = search(tune.events, tune.instrument, tune.reach)
+  Score { tune, steps }
+}
+
+// How the hand arrives at each step.
+pub fn Score.shifts(self) -> List<Shift> {
+  var shifts = List<Shift>(), previous: Grip? = none, approach = Approach.after_silence
+  for at, step in @steps {
+    if step is :play(grip) {
+      shifts.push(previous.map(from => shift_between(from, grip, approach)) else :stay)
+      previous = grip
+      approach = :straight_after(@tune.events[at].length)
+    } else {
+      shifts.push(:stay)
+      approach = :after_silence
+    }
+  }
+
+  shifts
+}
+
+// Two lines that say what the fingering is for, and how hard it is.
+pub fn Score.summary(self) -> List<Text> {
+  tuning = @tune.instrument.strings.reversed().map(string => {
+    if string.nut == 0 { string.open.name } else { "{string.open.name}@{string.nut}" }
+  })
+
+  reach = @tune.reach.with_noun("fret", "frets")
+  tempo = @tune.tempo.with_noun("beat", "beats")
+  notes = @steps.count(step => step is not :rest).with_noun("note", "notes")
+  shifts = @shifts()
+  moves = shifts.count(shift => shift != :stay).with_noun("shift", "shifts")
+  awkward = shifts.count(shift => shift == :awkward)
+  [
+    "Tuned {tuning.join(" ")}, for a reach of {reach}, at {tempo} a minute.",
+    "{notes}, {moves} of the hand, {awkward} awkward.",
+  ]
+}
+
+// A line for each note that can't be played, which names it and says why.
+pub fn Score.complaints(self) -> List<Text> {
+  claim result.size == @steps.count(step => step is :unplayable)
+
+  var lines = List<Text>()
+  for at, step in @steps {
+    if step is not :unplayable { continue }
+    event = @tune.events[at]
+    note = event.note else panic("an unplayable step has a note")
+    reason = @tune.instrument.why_unplayable(note.pitch)
+    lines.push("{note.name} in bar {event.bar} (line {event.line}) can't be played: {reason}")
+  }
+
+  lines
+}

@@ -1,0 +1,20 @@
+import ./samples { one_string, open_g_banjo, score_of }
+
+test "a shift is easy after an open string or a silence, and awkward after a pressed note" {
+  score = score_of(one_string + "C#4 A4 C4 C#4 r A4 B3 C#4")
+  expect score.shifts() == [:stay, :awkward, :stay, :easy, :stay, :easy, :stay, :easy]
+  expect score.summary() == [
+    "Tuned C4, for a reach of 4 frets, at 100 beats a minute.",
+    "7 notes, 4 shifts of the hand, 1 awkward.",
+  ]
+}
+
+test "every unplayable note is named as it was written" {
+  expect score_of(open_g_banjo + "Db3 D3 |\nC6 C#6 | Db3").complaints() == [
+    "Db3 in bar 1 (line 4) can't be played: it's below the lowest string",
+    "C#6 in bar 2 (line 5) can't be played: it's above the highest fret",
+    "Db3 in bar 3 (line 5) can't be played: it's below the lowest string",
+  ]
+  expect score_of(one_string + "steps: 2\nC#4 D4").complaints()
+    == ["C#4 in bar 1 (line 5) can't be played: no string has a fret for it"]
+}
