@@ -1,0 +1,35 @@
+// Breaks tablature into rows, for both the text and the picture.
+import ./melody { Event }
+
+// The events from `first` up to but not including `end`.
+pub data Row { first: Size, end: Size }
+
+pub fn ends_bar(events: [Event], at: Size) -> Bool {
+  at + 1 == events.size or events[at + 1].bar != events[at].bar
+}
+
+// Fills each row with as many whole bars as fit in `room`. A bar that's too long for a row is
+// split, and a row always gets at least one event.
+pub fn rows(events: [Event], widths: [Int], room: Int) -> List<Row> {
+  require widths.size == events.size
+
+  var found = List<Row>(), first: Size = 0
+  while first < events.size {
+    end = row_end(events, widths, first, room)
+    found.push(Row { first, end })
+    first = end
+  }
+
+  found
+}
+
+fn row_end(events: [Event], widths: [Int], first: Size, room: Int) -> Size {
+  var used = 0, after_last_bar: Size? = none
+  for at in first..events.size {
+    used += widths[at]
+    if used > room and at > first { return after_last_bar else at }
+    if ends_bar(events, at) { after_last_bar = at + 1 }
+  }
+
+  events.size
+}
