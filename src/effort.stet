@@ -1,5 +1,6 @@
 // How hard a fingering is to play. The weights are a matter of taste, and no rule depends on them.
 import ./hand { Grip, home_offset, Reach }
+import ./instrument { Instrument }
 import ./melody { Length, ticks_per_beat }
 
 // Costs compare field by field, so no saving in effort is worth one more awkward shift.
@@ -23,26 +24,31 @@ pub fn shift_between(from: Grip, to: Grip, approach: Approach) -> Shift {
   if from.is_open() or approach is :after_silence { :easy } else { :awkward }
 }
 
-// Indexed by finger. The ring finger is a little weak, and the little finger more so.
-const finger_effort = [0, 2, 2, 3, 6]
+// Indexed by finger. Each is weaker than the one before it.
+const finger_effort = [0, 1, 3, 5, 8]
 const tucked_finger_effort = 4  // For each fret that a finger is behind its own.
+const short_string_effort = 8   // A banjo's short string is a long way round the neck.
 const finger_hop_effort = 10    // One finger plays two notes in a row on different strings.
+const finger_swap_effort = 16   // A repeated note is pressed by another finger.
 const shift_effort = 16
-const travel_effort = 2  // For each fret that the hand moves.
 const hurry_effort = 16  // An awkward shift follows a note of less than a beat.
 
 // A beginner does best with open strings, strong fingers and the low end of the neck.
-pub fn grip_cost(grip: Grip, reach: Reach) -> Cost {
+pub fn grip_cost(grip: Grip, instrument: Instrument, reach: Reach) -> Cost {
   if grip.is_open() { return Cost {} }
   tucked = home_offset(grip.finger, reach) - (grip.fret - grip.position)
-  Cost { effort: finger_effort[grip.finger] + tucked * tucked_finger_effort + grip.position }
+  var effort = finger_effort[grip.finger] + tucked * tucked_finger_effort + grip.position
+  if instrument.strings[grip.string].nut > 0 { effort += short_string_effort }
+  Cost { effort }
 }
 
 pub fn move_cost(from: Grip, to: Grip, approach: Approach) -> Cost {
   shift = shift_between(from, to, approach)
   var effort = (to.string - from.string).abs()
   if shift != :stay {
-    effort += shift_effort + travel_effort * (to.position - from.position).abs()
+    // Distance matters little when there's time to travel.
+    distance = (to.position - from.position).abs()
+    effort += shift_effort + if shift == :awkward { 2 * distance } else { distance / 2 }
 
     // The hand waits to move until it has a note to press, so that held notes ring for longer.
     if to.is_open() { effort += 1 }
@@ -51,6 +57,8 @@ pub fn move_cost(from: Grip, to: Grip, approach: Approach) -> Cost {
   if approach is :straight_after(length) {
     is_hop = not to.is_open() and from.finger == to.finger and from.string != to.string
     if is_hop { effort += finger_hop_effort }
+    is_swap = from.string == to.string and from.fret == to.fret and from.finger != to.finger
+    if is_swap { effort += finger_swap_effort }
     if shift == :awkward and length < ticks_per_beat { effort += hurry_effort }
   }
 

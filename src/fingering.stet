@@ -47,7 +47,10 @@ fn cheapest_choices(events: [Event], instrument: Instrument, reach: Reach) -> Li
       links.push([])
       approach = :after_silence
     } else {
-      routes = options.map(grip => cheapest_route(routes, grip, approach, reach))
+      routes = options.map(grip => {
+        cheapest_route(routes, approach, grip, grip_cost(grip, instrument, reach))
+      })
+
       links.push(routes.map(route => route.previous))
       approach = :straight_after(event.length)
     }
@@ -64,8 +67,7 @@ fn cheapest_choices(events: [Event], instrument: Instrument, reach: Reach) -> Li
   choices
 }
 
-fn cheapest_route(routes: [Route], grip: Grip, approach: Approach, reach: Reach) -> Route {
-  own_cost = grip_cost(grip, reach)
+fn cheapest_route(routes: [Route], approach: Approach, grip: Grip, own_cost: Cost) -> Route {
   costs = routes.map(route => route.cost.plus(move_cost(route.grip, grip, approach)))
   previous = costs.find_min_by(cost => cost) else return Route { grip, cost: own_cost, previous: 0 }
   Route { grip, cost: costs[previous].plus(own_cost), previous }

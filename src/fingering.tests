@@ -25,6 +25,21 @@ test "a note that's out of range stays in its place, unplayed" {
   expect fingered("") == ""
 }
 
+test "a repeated note keeps its finger" {
+  line = fingered("C4 A3 E3 E3 A3 C4")
+  words = line.words().list()
+  expect words[2] == words[3]
+}
+
+test "the hand comes back down the neck when it has time" {
+  expect fingered("C6 r A3").ends_with("r 3/2/1")
+}
+
+test "the short string is pressed only when that helps" {
+  expect fingered("A4") == "1/7/1"
+  expect fingered("G4 A4 G4") == "5/0/0 1/7/1 5/0/0"
+}
+
 fn positions(melody: Str, reach: Reach) -> List<Int> {
   one_string = Instrument { strings: [string("C4")], semitones: fret_semitones(12, [1]) }
   search(events_of(melody), one_string, reach).filter_map(step => {
