@@ -2,20 +2,34 @@
 import ./effort { Approach, Shift, shift_between }
 import ./fingering { Step, is_faithful, search }
 import ./hand { Grip }
+import ./ringing { can_sound_together, ring_end, rings_until }
 import ./tune { Tune }
 
-pub type Score { pub readonly tune: Tune, pub readonly steps: List<Step> }
-  claim @steps.size == @tune.events.size
+pub type Score {
+  pub readonly tune: Tune,
+  pub readonly steps: List<Step>,      // One for each of the tune's events.
+  pub readonly ring_ends: List<Size>,  // For each step, the later one at which its note stops.
+}
+  claim @steps.size == @tune.events.size == @ring_ends.size
   // Each note is played at its written pitch and within reach, unless no string and fret has it.
   claim every at, step in @steps {
     is_faithful(step, @tune.events[at], @tune.instrument, @tune.reach)
+  }
+  // A note rings until its string is plucked again or released, and no longer.
+  claim every at, end in @ring_ends { rings_until(@steps, at, end) }
+  // Notes that sound at once are on different strings, and one hand can hold them.
+  claim every at in 0..@steps.size {
+    every later in at + 1..@steps.size {
+      if later < @ring_ends[at] { can_sound_together(@steps[at], @steps[later], @tune.reach) }
+    }
   }
 
 pub fn Score.new(take tune: Tune) -> Score {
   claim identical(result.tune, old tune)
 
   steps = search(tune.events, tune.instrument, tune.reach)
-  Score { tune, steps }
+  ring_ends = List.filled_by(steps.size, at => ring_end(steps, at))
+  Score { tune, steps, ring_ends }
 }
 
 // How the hand arrives at each step.

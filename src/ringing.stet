@@ -1,0 +1,46 @@
+// How long each plucked note keeps ringing, given the fingering that follows it.
+import ./fingering { Step }
+import ./hand { Grip }
+
+// Whether a later step ends the note that `held` played. A pressed note is released when its finger
+// is needed elsewhere or the hand moves, and a rest releases every string.
+pub fn stops(held: Grip, later: Step) -> Bool {
+  match later {
+    :play(next) => {
+      is_released = next.finger == held.finger or next.position != held.position
+      next.string == held.string or (not held.is_open() and is_released)
+    }
+    :rest => true
+    :unplayable => false
+  }
+}
+
+// Whether the note that's played at step `at` rings until step `end` begins, and no longer.
+pub spec fn rings_until(steps: [Step], at: Int, end: Int) -> Bool {
+  if not 0 <= at < end <= steps.size { return false }
+  :play(held) = steps[at] else return end == at + 1
+  (end == steps.size or stops(held, steps[end]))
+    and every between in at + 1..end { not stops(held, steps[between]) }
+}
+
+// Returns the step that stops this one's note, or `steps.size` if it rings to the end of the tune.
+// A step that plays nothing ends at the next.
+pub fn ring_end(steps: [Step], at: Size) -> Size {
+  require at < steps.size
+  claim rings_until(steps, at, result)
+
+  :play(held) = steps[at] else return at + 1
+  for later in at + 1..steps.size {
+    if stops(held, steps[later]) { return later }
+  }
+
+  steps.size
+}
+
+// What has to be true of any two notes that sound at once, for one hand on a real instrument.
+pub spec fn can_sound_together(first: Step, second: Step, reach: Int) -> Bool {
+  :play(a) = first else return true
+  :play(b) = second else return true
+  if a.string == b.string { return false }
+  a.fret == 0 or b.fret == 0 or (a.finger != b.finger and (a.fret - b.fret).abs() + 1 <= reach)
+}

@@ -1,0 +1,21 @@
+fn play(string: Size, fret: u8, finger: u8, position: u8 = 1) -> Step {
+  :play(Grip { string, fret, finger, position })
+}
+
+test "an open string rings through shifts, until it's plucked again" {
+  expect ring_end([play(0, 0, 0), play(1, 0, 0), play(1, 7, 1, position: 7), play(0, 0, 0)], 0) == 3
+  expect ring_end([play(0, 0, 0), play(0, 2, 2)], 0) == 1
+}
+
+test "a pressed note rings while other fingers play other strings" {
+  expect ring_end([play(0, 2, 2), play(1, 0, 0), play(2, 3, 3), :unplayable], 0) == 4
+}
+
+test "a pressed note ends when its finger is needed, or the hand moves" {
+  expect ring_end([play(0, 2, 2), play(1, 0, 0), play(2, 2, 2)], 0) == 2
+  expect ring_end([play(0, 2, 2), play(1, 0, 0), play(2, 2, 1, position: 2)], 0) == 2
+}
+
+test "a rest stops every string" {
+  expect ring_end([play(0, 0, 0), play(1, 2, 2), :rest, play(2, 0, 0)], each(0, 1)) == 2
+}
