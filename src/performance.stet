@@ -1,0 +1,86 @@
+// A score laid out in time, and mixed into samples.
+import ./hand { Grip }
+import ./melody { ticks_per_beat }
+import ./score { Score }
+import ./tune { Tune }
+import ./voice { Voice, sample_rate }
+
+pub type Speed = Int where 1 <= it <= 1000  // A percentage of the tune's tempo.
+
+// The voices are in the order that they start.
+pub data Performance { voices: List<Voice>, sample_count: Int }
+
+// Strings that still ring after the last note get this long to die away.
+const tail_samples = 3 * sample_rate
+
+// The pick stops a string almost at once, and a finger that lets go stops it more gently.
+const repluck_fade = sample_rate / 200
+const release_fade = sample_rate / 20
+const tail_fade = sample_rate
+
+const block_size = 8192
+
+pub fn Performance.new(score: Score, speed: Speed) -> Performance {
+  times = start_samples(score.tune, speed)
+  last_beat_ends = times[score.steps.size]
+  var voices = List<Voice>()
+  for at, step in score.steps {
+    :play(grip) = step else continue
+    stop = score.ring_ends[at]
+    start = times[at]
+    end = if stop == score.steps.size { last_beat_ends + tail_samples } else { times[stop] }
+
+    event = score.tune.events[at]
+    note = event.note else panic("a played step has a note")
+    starts_bar = at == 0 or score.tune.events[at - 1].bar != event.bar
+    voices.push(Voice {
+      string: grip.string,
+      pitch: note.pitch,
+      semitones_up: note.pitch - score.tune.instrument.strings[grip.string].open.pitch,
+      strength: if starts_bar { 1.0 } else { 0.8 },
+      start,
+      end,
+      fade: min(fade_samples(score, grip, stop), (end - start) / 3),
+    })
+  }
+
+  Performance {
+    voices,
+    sample_count: max(last_beat_ends, voices.map(each => each.end).max() else 0),
+  }
+}
+
+// The sample at which each event starts, and then the one at which the last ends. Each comes from
+// the total so far, so rounding never adds up.
+fn start_samples(tune: Tune, speed: Speed) -> List<Int> {
+  var samples: List<Int> = [0], ticks = 0
+  for event in tune.events {
+    ticks += event.length
+    sample = ticks.mul_div(60 * 100 * sample_rate, ticks_per_beat * tune.tempo * speed, :half_even)
+    samples.push(sample else panic("a tune that fits in memory lasts under 2^63 samples"))
+  }
+
+  samples
+}
+
+fn fade_samples(score: Score, grip: Grip, stop: Size) -> Int {
+  stopper = score.steps.get(stop) else return tail_fade
+  if stopper is :play(next) and next.string == grip.string { repluck_fade } else { release_fade }
+}
+
+// Passes on the sound a block at a time, so that a long tune takes no more memory than a short one.
+pub fn Performance.each_block<E>(self, handle: fn([F64]) fails E) {
+  var sounding = List<Voice>(), next: Size = 0
+  for first in 0..@sample_count by block_size {
+    end = min(first + block_size, @sample_count)
+    while next < @voices.size and @voices[next].start < end {
+      sounding.push(@voices[next])
+      next += 1
+    }
+
+    var block = List.filled(end - first, 0.0)
+    for voice in sounding { voice.add_to(edit block, first) }
+    sounding.retain(voice => voice.end > end)
+    handle(block)
+  }
+}

@@ -1,0 +1,64 @@
+import ./listening { level_at }
+import ./samples { one_string, open_g_banjo, score_of }
+
+fn sound_of(text: Str) -> List<F64> {
+  var samples = List<F64>()
+  Performance(score_of(text), 100).each_block(block => samples.extend(block))
+  samples
+}
+
+// Each beat is 11,025 samples.
+const quick_banjo = open_g_banjo + "tempo: 240\n"
+
+fn level_in_beat(samples: [F64], beat: Int, hertz: F64) -> F64 {
+  level_at(samples[beat * 11_025..(beat + 1) * 11_025], hertz)
+}
+
+test "notes start on time, at the practice speed" {
+  score = score_of(one_string + "tempo: 120\nC4 D4:1/3 D4 D4 r:2 B3:1 E4 r")
+  expect Performance(score, 100).voices.map(voice => voice.start)
+    == [0, 22_050, 29_400, 36_750, 110_250]
+  expect Performance(score, 50).voices.map(voice => voice.start)
+    == [0, 44_100, 58_800, 73_500, 220_500]
+  expect Performance(score, 100).sample_count == 7 * 22_050
+}
+
+test "an open string rings under later notes, until it's reused" {
+  samples = sound_of(quick_banjo + "G3 B3 A3 r")
+  expect level_in_beat(samples, 1, 196.0) > 0.1 and level_in_beat(samples, 1, 246.94) > 0.1
+  expect level_in_beat(samples, 2, 196.0) < 0.002 and level_in_beat(samples, 2, 220.0) > 0.1
+  expect level_in_beat(samples, 2, 246.94) > 0.1
+  expect samples[3 * 11_025..].all(sample => sample == 0.0)
+}
+
+test "a pressed note rings until the hand leaves" {
+  samples = sound_of(quick_banjo + "E3 B3 C6 r")
+  expect level_in_beat(samples, 1, 164.81) > 0.1
+  expect level_in_beat(samples, 2, 164.81) < 0.002
+}
+
+test "an unplayable note makes no sound, in any octave" {
+  expect sound_of(quick_banjo + "C3").all(sample => sample == 0.0)
+}
+
+table Word | text: Str {
+  low      | "E3:1/64"
+  open     | "G3:1"
+  middle   | "A3:1/3"
+  high     | "A4:2"
+  top      | "C6:1/20160"
+  too_low  | "C2:1"
+  rest     | "r:1/2"
+}
+
+test "a string never sounds two notes in the same sample" (words: List<Word>, speed: Speed) {
+  score = score_of(quick_banjo + "G4 " + words.map(word => word.text).join(" "))
+  performance = Performance(score, speed)
+  for at, voice in performance.voices {
+    expect voice.start <= voice.end <= performance.sample_count
+    for later in performance.voices[at + 1..] {
+      expect voice.start <= later.start
+      if later.string == voice.string { expect voice.end <= later.start }
+    }
+  }
+}
