@@ -1,19 +1,25 @@
-// pluck TUNE
+// pluck TUNE [--wav FILE] [--speed PERCENT]
 //
 // Only this module reads and writes. The others take values and return them.
 import cli
 import io
 import system
+import ./performance { Performance, Speed }
 import ./score { Score }
 import ./tab_text
 import ./tune { Mistake }
+import ./wav
 
 // Chooses strings, frets and fingers for a melody, and prints the tablature.
 data Options {
   tune: cli.FileOrDash,  // the tune's file, or - for standard input
+  wav: cli.File?,        // save the sound here
+  speed: Speed = 70,     // play at this percentage of the tune's tempo
 }
 
-Options is cli.Cli { tune as "TUNE" }
+Options is cli.Cli {
+  tune as "TUNE", wav as "--wav FILE", speed as "--speed PERCENT"
+}
 
 table Outcome     | exit_code: u8 {
   all_played      | 0
@@ -32,9 +38,28 @@ fn read_score(options: Options) -> Score {
   Score(tune.parse(text)) catch Mistake(mistake) { fail bad_input(mistake.message()) }
 }
 
+fn refuse_same_file(output: Path?, other: Path?, message: Str) {
+  if output is some(first) and other is some(second) and io.is_same_file(first, second) {
+    fail bad_input(message)
+  }
+}
+
+fn write_outputs(options: Options, score: Score) {
+  refuse_same_file(options.wav?.path(), options.tune.path(), "--wav would overwrite the tune")
+  if options.wav is some(file) {
+    performance = Performance(score, options.speed) catch _ {
+      fail bad_input("the sound would last over 13 hours, which is too long for a WAV file")
+    }
+
+    io.save_with(file.path(), add => wav.write(performance, add))
+  }
+
+  io.with_stdout(add => add(tab_text.render(score)))
+}
+
 fn run(options: Options) -> Outcome {
   score = read_score(options)
-  io.with_stdout(add => add(tab_text.render(score))) catch e {
+  write_outputs(options, score) catch io.Error(e) {
     fail Failure { outcome: :output_lost, message: "{e}" }
   }
 

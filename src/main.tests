@@ -1,5 +1,5 @@
 // These tests run the real main on a simulated machine.
-import server/scenarios { CommandResult, run_command }
+import server/scenarios { CommandResult, read_file, read_file_bytes, run_command }
 import ./samples { open_g_banjo }
 
 const short_tune = "title: Test\n" + open_g_banjo + "E3:1/2 D5 G3 r | C3:2 G4:1 A3 |\n"
@@ -57,5 +57,42 @@ test "a mistake in the tune exits with 2 and prints no tablature" with scenarios
       == CommandResult { exit_code: 2, stderr: "pluck: the tune isn't UTF-8 text\n" }
     expect run_command("x")
       == CommandResult { exit_code: 2, stderr: "pluck: \"x\": no such file or folder\n" }
+  })
+}
+
+test "the sound is saved at practice speed" with scenarios {
+  with_tool(() => {
+    tune = open_g_banjo + "tempo: 600\nG3:7/8 r"
+    expect run_command("- --wav slow.wav", input: tune).exit_code == 0
+    expect read_file_bytes("slow.wav")?.size == 44 + 2 * 11_025
+    expect run_command("- --wav fast.wav --speed 175", input: tune).exit_code == 0
+    expect read_file_bytes("fast.wav")?.size == 44 + 2 * 4410
+    expect run_command("- --wav fast.wav --speed 0", input: tune).exit_code == 2
+  })
+}
+
+test "a sound that's too long for a WAV file is refused" with scenarios {
+  with_tool(() => {
+    expect run_command("- --wav a.wav", input: open_g_banjo + "tempo: 1\nG3:600") == CommandResult {
+      exit_code: 2,
+      stderr: "pluck: the sound would last over 13 hours, which is too long for a WAV file\n",
+    }
+
+    expect read_file_bytes("a.wav") is none
+  })
+}
+
+test "the tune is never overwritten" with scenarios {
+  with_tool(() => {
+    expect run_command("tune.txt --wav ./tune.txt")
+      == CommandResult { exit_code: 2, stderr: "pluck: --wav would overwrite the tune\n" }
+    expect read_file("tune.txt") == short_tune
+  })
+}
+
+test "a file that can't be saved exits with 3" with scenarios {
+  with_tool(() => {
+    result = run_command("tune.txt --wav missing/a.wav --speed 1000")
+    expect result.exit_code == 3 and result.stderr.contains("no such file or folder")
   })
 }

@@ -7,8 +7,14 @@ import ./voice { Voice, sample_rate }
 
 pub type Speed = Int where 1 <= it <= 1000  // A percentage of the tune's tempo.
 
+// A WAV file's sizes have 32 bits, which is enough for this and the tail.
+const longest_tune_samples = 13 * 3600 * sample_rate
+
+pub type SampleCount = Int where 0 <= it <= longest_tune_samples + tail_samples
+pub type TooLong {}
+
 // The voices are in the order that they start.
-pub data Performance { voices: List<Voice>, sample_count: Int }
+pub data Performance { voices: List<Voice>, sample_count: SampleCount }
 
 // Strings that still ring after the last note get this long to die away.
 const tail_samples = 3 * sample_rate
@@ -57,7 +63,11 @@ fn start_samples(tune: Tune, speed: Speed) -> List<Int> {
   for event in tune.events {
     ticks += event.length
     sample = ticks.mul_div(60 * 100 * sample_rate, ticks_per_beat * tune.tempo * speed, :half_even)
-    samples.push(sample else panic("a tune that fits in memory lasts under 2^63 samples"))
+    if sample is some(at) and at <= longest_tune_samples {
+      samples.push(at)
+    } else {
+      fail TooLong {}
+    }
   }
 
   samples

@@ -62,3 +62,8 @@ test "a string never sounds two notes in the same sample" (words: List<Word>, sp
     }
   }
 }
+
+test "a tune can last 13 hours, and no longer" {
+  expect Performance(score_of(one_string + "tempo: 1\nC4:780"), 100).sample_count == 2_064_012_300
+  expect Performance(score_of(one_string + "tempo: 1\nC4:780 r:1/64"), 100) fails TooLong {}
+}

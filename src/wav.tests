@@ -1,0 +1,26 @@
+import codec
+import ./samples { open_g_banjo, score_of }
+
+fn file_of(melody: Str) -> List<u8> {
+  var file = List<u8>()
+  performance = Performance(score_of(open_g_banjo + "tempo: 600\n" + melody), 100)
+  write(performance, bytes => file.extend(bytes))
+  file
+}
+
+fn peak_of(file: [u8]) -> Int? {
+  file[44..].chunks(2).map(pair => Int(i16.wrap(pair.load_le16(0))).abs()).max()
+}
+
+test "the header describes the samples that follow" {
+  file = file_of("G3 r")
+  expect file.size == 44 + 2 * 8820
+  expect codec.hex(file[..44])
+    == "524946460c45000057415645666d7420100000000100010044ac0000885801000200100064617461e8440000"
+}
+
+test "one string or five are equally loud, and never clipped" {
+  expect peak_of(file_of(each("G3 r", "D3:1/64 G3 B3 D4 G4:1 r"))) == 29_000
+}
+
+expect peak_of(file_of("C3")) == 0
