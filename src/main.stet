@@ -1,4 +1,4 @@
-// pluck TUNE [--wav FILE] [--speed PERCENT]
+// pluck TUNE [--svg FILE] [--wav FILE] [--speed PERCENT]
 //
 // Only this module reads and writes. The others take values and return them.
 import cli
@@ -6,6 +6,7 @@ import io
 import system
 import ./performance { Performance, Speed }
 import ./score { Score }
+import ./tab_svg
 import ./tab_text
 import ./tune { Mistake }
 import ./wav
@@ -13,12 +14,13 @@ import ./wav
 // Chooses strings, frets and fingers for a melody, and prints the tablature.
 data Options {
   tune: cli.FileOrDash,  // the tune's file, or - for standard input
+  svg: cli.File?,        // save the tablature here as a picture
   wav: cli.File?,        // save the sound here
   speed: Speed = 70,     // play at this percentage of the tune's tempo
 }
 
 Options is cli.Cli {
-  tune as "TUNE", wav as "--wav FILE", speed as "--speed PERCENT"
+  tune as "TUNE", svg as "--svg FILE", wav as "--wav FILE", speed as "--speed PERCENT"
 }
 
 table Outcome     | exit_code: u8 {
@@ -46,6 +48,7 @@ fn refuse_same_file(output: Path?, other: Path?, message: Str) {
 
 fn write_outputs(options: Options, score: Score) {
   refuse_same_file(options.wav?.path(), options.tune.path(), "--wav would overwrite the tune")
+  refuse_same_file(options.svg?.path(), options.tune.path(), "--svg would overwrite the tune")
   if options.wav is some(file) {
     performance = Performance(score, options.speed) catch _ {
       fail bad_input("the sound would last over 13 hours, which is too long for a WAV file")
@@ -53,6 +56,10 @@ fn write_outputs(options: Options, score: Score) {
 
     io.save_with(file.path(), add => wav.write(performance, add))
   }
+
+  // This comes after the sound is saved, since only files that exist can be compared.
+  refuse_same_file(options.svg?.path(), options.wav?.path(), "--svg would overwrite the sound")
+  if options.svg is some(file) { io.save(file.path(), tab_svg.render(score)) }
 
   io.with_stdout(add => add(tab_text.render(score)))
 }

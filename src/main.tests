@@ -86,6 +86,8 @@ test "the tune is never overwritten" with scenarios {
   with_tool(() => {
     expect run_command("tune.txt --wav ./tune.txt")
       == CommandResult { exit_code: 2, stderr: "pluck: --wav would overwrite the tune\n" }
+    expect run_command("tune.txt --svg tune.txt")
+      == CommandResult { exit_code: 2, stderr: "pluck: --svg would overwrite the tune\n" }
     expect read_file("tune.txt") == short_tune
   })
 }
@@ -94,5 +96,14 @@ test "a file that can't be saved exits with 3" with scenarios {
   with_tool(() => {
     result = run_command("tune.txt --wav missing/a.wav --speed 1000")
     expect result.exit_code == 3 and result.stderr.contains("no such file or folder")
+  })
+}
+
+test "the picture is saved, even with an unplayable note, but not over the sound" with scenarios {
+  with_tool(() => {
+    expect run_command("tune.txt --svg a.svg").exit_code == 1
+    expect read_file("a.svg") is some(svg) and svg.contains("? C3 in bar 2")
+    expect run_command("- --svg b --wav ./b --speed 1000", input: open_g_banjo + "G3 r")
+      == CommandResult { exit_code: 2, stderr: "pluck: --svg would overwrite the sound\n" }
   })
 }

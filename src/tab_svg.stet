@@ -1,0 +1,217 @@
+// Tablature as a picture. It shows what the text does, and also how long each note rings.
+import markup
+import ./effort { Shift }
+import ./hand { Grip }
+import ./layout { Row, ends_bar }
+import ./melody { Event, beats_text, ticks_per_beat }
+import ./score { Score }
+
+const page_width = 1000
+const margin = 30
+const staff_left = 90
+const staff_right = page_width - margin
+const bar_padding = 24  // From a bar line to the next note.
+const string_gap = 24
+const above_staff = 62
+const below_staff = 76
+const line_height = 20
+
+const style: Html = embed "tab_style.html"
+const finger_names: List<Text> = ["open string", "1 index", "2 middle", "3 ring", "4 little"]
+
+// Where one row is on the page. `edges` has the left edge of each of its events, then the right
+// edge of the last.
+data Staff { row: Row, top: Int, bottom: Int, edges: List<Int> }
+
+fn Staff.x(self, at: Size) -> Int { @edges[at - @row.first] + bar_padding }
+fn Staff.y(self, string: Size) -> Int { @top + string * string_gap }
+fn Staff.right(self) -> Int { @edges[@edges.size - 1] }
+
+pub fn render(score: Score) -> Text {
+  events = score.tune.events
+  shifts = score.shifts()
+  widths = List.filled_by(events.size, at => event_width(events, at))
+
+  var parts = List<Html>(), y = heading(edit parts, score)
+  var ringing = List<Size>()
+  for row in layout.rows(events, widths, staff_right - staff_left) {
+    top = y + above_staff
+    bottom = top + (score.tune.instrument.strings.size - 1) * string_gap
+    staff = Staff { row, top, bottom, edges: edges(widths[row.first..row.end]) }
+
+    ringing.retain(at => score.ring_ends[at] > row.first)
+    for at in row.first..row.end { ringing.push(at) }
+    for at in ringing { parts.push(ring_band(score, staff, at)) }
+    draw_lines(edit parts, score, staff)
+    for at in row.first..row.end { parts.push(event_marks(score, staff, at)) }
+    draw_hand(edit parts, score, staff, shifts)
+    y = bottom + below_staff
+  }
+
+  for complaint in score.complaints() {
+    y += line_height
+    parts.push("<text class='left alert' x='{margin}' y='{y}'>? {complaint}</text>\n")
+  }
+
+  height = y + margin
+  page: Html = """
+    <svg xmlns="http://www.w3.org/2000/svg" width="{page_width}" height="{height}" viewBox="0 0 {page_width} {height}">
+    {style}<rect class="paper" width="{page_width}" height="{height}"/>
+    {parts}</svg>
+
+    """
+  page.xml()
+}
+
+// A longer note gets more room, though not in proportion, as in printed music.
+fn event_width(events: [Event], at: Size) -> Int {
+  event = events[at]
+  for_length = (52 * 52 * min(event.length, 4 * ticks_per_beat) / ticks_per_beat).isqrt()
+  for_label = 8 * max(beats_text(event.length).size, 4) + 4
+  max(for_length, for_label) + if ends_bar(events, at) { bar_padding / 2 } else { 0 }
+}
+
+// Stretches a row to the right margin, unless it's a short one.
+fn edges(widths: [Int]) -> List<Int> {
+  natural = widths.sum()
+  room = staff_right - staff_left
+  full = if 2 * natural > room { room } else { natural }
+  List.filled_by(widths.size + 1, at => staff_left + widths[..at].sum() * full / natural)
+}
+
+// Draws the title, the summary and the key, and returns the height that they take.
+fn heading(edit parts: List<Html>, score: Score) -> Int {
+  var y = margin
+  title = score.tune.title
+  if not title.is_empty() {
+    y += line_height
+    size = (1600 / title.char_count()).clamp(10, 28)  // A long title shrinks to fit the page.
+    parts.push("<text class='left title' x='{margin}' y='{y}' font-size='{size}'>{title}</text>\n")
+    y += line_height / 2
+  }
+
+  for line in score.summary() {
+    y += line_height
+    parts.push("<text class='left' x='{margin}' y='{y}'>{line}</text>\n")
+  }
+
+  y += line_height + 10
+  var x = margin + 7
+  for finger, name in finger_names {
+    parts.push("""
+      <circle class="dot finger{finger}" cx="{x}" cy="{y - 5}" r="7"/>
+      <text class="left faint" x="{x + 12}" y="{y}">{name}</text>
+
+      """)
+    x += 42 + 6 * name.size
+  }
+
+  parts.push("""
+    <text class="left faint" x="{x}" y="{y}">Bands show ringing. Brackets show the index finger's fret. ! is an awkward shift.</text>
+
+    """)
+  y + 10
+}
+
+// The band runs from the note, which may be in an earlier row, to the step that stops it.
+fn ring_band(score: Score, staff: Staff, at: Size) -> Html {
+  :play(grip) = score.steps[at] else return ""
+  end = score.ring_ends[at]
+  from = if at < staff.row.first { staff_left } else { staff.x(at) }
+  until = if end < staff.row.end { staff.x(end) - 13 } else { staff.right() }
+  y = staff.y(grip.string) - 4
+  "<rect class='band finger{grip.finger}' x='{from}' y='{y}' width='{until - from}' height='8'/>\n"
+}
+
+fn draw_lines(edit parts: List<Html>, score: Score, staff: Staff) {
+  for index, string in score.tune.instrument.strings {
+    y = staff.y(index)
+    parts.push("""
+      <text class="left" x="{margin}" y="{y + 5}">{index + 1} {string.open.name}</text>
+      <line class="string" x1="{staff_left}" y1="{y}" x2="{staff.right()}" y2="{y}"/>
+
+      """)
+  }
+
+  events = score.tune.events
+  parts.push("""
+    <text class="left faint" x="{margin}" y="{staff.top - 36}">bar {events[staff.row.first].bar}</text>
+    <text class="left faint" x="{margin}" y="{staff.top - 20}">beats</text>
+    <text class="left faint" x="{margin}" y="{staff.bottom + 30}">finger</text>
+    <text class="left faint" x="{margin}" y="{staff.bottom + 56}">hand</text>
+    {bar_line(staff, staff_left)}
+    """)
+  for at in staff.row.first..staff.row.end {
+    if ends_bar(events, at) {
+      parts.push(bar_line(staff, staff.edges[at + 1 - staff.row.first]))
+    }
+  }
+}
+
+fn bar_line(staff: Staff, x: Int) -> Html {
+  "<line class='bar' x1='{x}' y1='{staff.top - 4}' x2='{x}' y2='{staff.bottom + 4}'/>\n"
+}
+
+fn event_marks(score: Score, staff: Staff, at: Size) -> Html {
+  event = score.tune.events[at]
+  name = event.note?.name else "rest"
+  x = staff.x(at)
+  marks: Html = match score.steps[at] {
+    :play(grip) => grip_marks(grip, staff, x)
+    :rest => ""
+    :unplayable => """
+      <rect class="gap" x="{x - 10}" y="{staff.top - 10}" width="20" height="{staff.bottom - staff.top + 20}" rx="6"/>
+      <text class="fret alert" x="{x}" y="{(staff.top + staff.bottom) / 2 + 5}">?</text>
+
+      """
+  }
+
+  """
+    <text x="{x}" y="{staff.top - 36}">{name}</text>
+    <text class="faint" x="{x}" y="{staff.top - 20}">{beats_text(event.length)}</text>
+    {marks}
+    """
+}
+
+fn grip_marks(grip: Grip, staff: Staff, x: Int) -> Html {
+  y = staff.y(grip.string)
+  finger: Html = if grip.is_open() {
+    ""
+  } else {
+    "<text class='finger{grip.finger}' x='{x}' y='{staff.bottom + 30}'>{grip.finger}</text>\n"
+  }
+
+  """
+    <circle class="dot finger{grip.finger}" cx="{x}" cy="{y}" r="11"/>
+    <text class="fret on{grip.finger}" x="{x}" y="{y + 5}">{grip.fret}</text>
+    {finger}
+    """
+}
+
+// A run of pressed notes in one row that are played without moving the hand.
+data Stay { position: Int, shift: Shift, first: Size, last: Size }
+
+fn draw_hand(edit parts: List<Html>, score: Score, staff: Staff, shifts: [Shift]) {
+  var stays = List<Stay>()
+  for at in staff.row.first..staff.row.end {
+    :play(grip) = score.steps[at] else continue
+    if grip.is_open() { continue }
+    if stays.is_empty() or shifts[at] != :stay {
+      stays.push(Stay { position: grip.position, shift: shifts[at], first: at, last: at })
+    }
+
+    stays[stays.size - 1].last = at
+  }
+
+  y = staff.bottom + 41
+  for stay in stays {
+    from = staff.x(stay.first) - 11
+    until = staff.x(stay.last) + 11
+    mark = if stay.shift == :awkward { "!" } else { "" }
+    parts.push("""
+      <path class="bracket {stay.shift.name}" d="M{from} {y - 5}V{y}H{until}V{y - 5}"/>
+      <text class="{stay.shift.name}" x="{staff.x(stay.first)}" y="{y + 15}">{stay.position}{mark}</text>
+
+      """)
+  }
+}
