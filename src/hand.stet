@@ -10,7 +10,7 @@ pub type Finger = Int where 0 <= it <= 4
 
 // One way to play a note. `position` is the fret under the index finger. The hand is somewhere
 // even while an open string is played.
-pub data Grip { string: Size, fret: Fret, finger: Finger, position: Fret }
+pub data Grip { pitch: Pitch, string: Size, fret: Fret, finger: Finger, position: Fret }
 
 pub fn Grip.is_open(self) -> Bool { @fret == 0 }
 
@@ -21,7 +21,7 @@ pub spec fn Grip.is_within(self, reach: Int) -> Bool {
 }
 
 pub spec fn Grip.plays(self, instrument: Instrument, reach: Int, pitch: Int) -> Bool {
-  instrument.sounds(@string, @fret, pitch) and @is_within(reach)
+  @pitch == pitch and instrument.sounds(@string, @fret, pitch) and @is_within(reach)
 }
 
 // How many frets above the index finger a finger lies when the hand is spread evenly.
@@ -41,25 +41,30 @@ fn can_press(finger: Finger, offset: Int, reach: Reach) -> Bool {
   home_offset(finger - 1, reach) <= offset <= home_offset(finger, reach)
 }
 
-fn grips_at(place: Place, last_fret: Fret, reach: Reach) -> List<Grip> {
+fn grips_at(pitch: Pitch, place: Place, last_fret: Fret, reach: Reach) -> List<Grip> {
   require last_fret >= 1
   claim not result.is_empty()
   claim every grip in result {
-    grip.string == place.string and grip.fret == place.fret and grip.is_within(reach)
+    grip.pitch == pitch and grip.string == place.string and grip.fret == place.fret
   }
+
+  claim every grip in result { grip.is_within(reach) }
 
   Place { string, fret } = place
   var found = List<Grip>()
   if fret == 0 {
-    for position in 1..=last_fret { found.push(Grip { string, fret, finger: 0, position }) }
+    for position in 1..=last_fret {
+      found.push(Grip { pitch, string, fret, finger: 0, position })
+    }
+
     return found
   }
 
-  found.push(Grip { string, fret, finger: 1, position: fret })
+  found.push(Grip { pitch, string, fret, finger: 1, position: fret })
   for finger in 2..=4 {
     for position in 1..=fret {
       if can_press(finger, fret - position, reach) {
-        found.push(Grip { string, fret, finger, position })
+        found.push(Grip { pitch, string, fret, finger, position })
       }
     }
   }
@@ -72,5 +77,5 @@ pub fn grips(instrument: Instrument, reach: Reach, pitch: Pitch) -> List<Grip> {
   claim every grip in result { grip.plays(instrument, reach, pitch) }
   claim if result.is_empty() { not instrument.can_play(pitch) }
 
-  instrument.places(pitch).flat_map(place => grips_at(place, instrument.last_fret(), reach))
+  instrument.places(pitch).flat_map(place => grips_at(pitch, place, instrument.last_fret(), reach))
 }

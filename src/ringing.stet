@@ -3,11 +3,13 @@ import ./fingering { Step }
 import ./hand { Grip }
 
 // Whether a later step ends the note that `held` played. A pressed note is released when its finger
-// is needed elsewhere or the hand moves, and a rest releases every string.
+// is needed elsewhere, when the hand moves, or when it would clash with a note a semitone away. A
+// rest releases every string.
 pub fn stops(held: Grip, later: Step) -> Bool {
   match later {
     :play(next) => {
-      is_released = next.finger == held.finger or next.position != held.position
+      clashes = (next.pitch - held.pitch).abs() == 1
+      is_released = next.finger == held.finger or next.position != held.position or clashes
       next.string == held.string or (not held.is_open() and is_released)
     }
     :rest => true

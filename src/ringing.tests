@@ -1,5 +1,6 @@
+// The strings are a fourth apart.
 fn play(string: Size, fret: u8, finger: u8, position: u8 = 1) -> Step {
-  :play(Grip { string, fret, finger, position })
+  :play(Grip { pitch: 60 - 5 * string + fret, string, fret, finger, position })
 }
 
 test "an open string rings through shifts, until it's plucked again" {
@@ -14,6 +15,12 @@ test "a pressed note rings while other fingers play other strings" {
 test "a pressed note ends when its finger is needed, or the hand moves" {
   expect ring_end([play(0, 2, 2), play(1, 0, 0), play(2, 2, 2)], 0) == 2
   expect ring_end([play(0, 2, 2), play(1, 0, 0), play(2, 2, 1, position: 2)], 0) == 2
+}
+
+test "a finger lifts from a note that would clash, but an open string can't" {
+  expect ring_end([play(1, 4, 4), play(0, 0, 0)], 0) == 1
+  expect ring_end([play(1, 3, 3), play(0, 0, 0)], 0) == 2
+  expect ring_end([play(0, 0, 0), play(1, 4, 4)], 0) == 2
 }
 
 test "a rest stops every string" {
