@@ -1,0 +1,15 @@
+#!/bin/sh
+# Fingers and draws 20,000 notes, and plays them in about ten minutes of sound.
+set -eu
+
+{
+  printf 'strings: G4@5 D3 G3 B3 D4\nfrets: 22\nreach: 4\ntempo: 1000\n'
+  yes 'G3:1/2 A3 B3 C5 D4 | E4 F#4 G4 C6 D3 |' | head -n 2000
+} > long.txt
+
+"$PROGRAM" long.txt --svg long.svg --wav long.wav --speed 100 > tab
+grep -q '^20,000 notes' tab
+test "$(grep -c 'class="fret on' long.svg)" -eq 20000
+
+# Ten minutes and three seconds of 16-bit samples, after the header.
+test "$(wc -c < long.wav)" -eq $((44 + 603 * 44100 * 2))
