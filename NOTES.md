@@ -13,3 +13,18 @@
 4. A string sounds only one note at a time.
 5. A note rings until its string is plucked again or released, and no longer.
 6. No other fingering of my tune has fewer awkward shifts.
+
+## Other rules
+- An open string rings until it's plucked again or there's a rest. A pressed note also stops when its finger is needed for another note, when the hand shifts, or when a note a semitone away is played, since a player would lift that finger.
+- Other strings ring on through an unplayable note.
+- Strings that still ring after the last note get three more seconds of sound.
+- The first note of each bar is plucked a little harder. Bars needn't be equally long.
+- The loudest moment of every WAV file has the same level.
+- Among fingerings with equally few awkward shifts, it prefers open strings, low frets, strong fingers and few other shifts, and avoids pressing a short string.
+- The fingers spread evenly over the reach. Each can tuck back as far as the previous finger's fret, and they never cross. There are no barres, and the thumb presses nothing.
+- Frets are numbered in order along the neck. So the first fret of a string that starts at fret 5 is 6, and a dulcimer's "6+" fret would be 7.
+- Pitches run from C0 to B9, in equal temperament with A4 at 440 Hz. A neck has at most 119 frets, which is that whole range.
+- A length is at most 10,000 beats, and has to be a whole number of 20,160ths of a beat. Others, such as 0.333, are refused and not rounded.
+- A setting applies to the whole tune wherever it's written, and can be given only once.
+- A tune with no notes is refused. So is a WAV file for a tune of over 13 hours, which is about all that the format holds.
+- An output never replaces the tune. If `--svg` and `--wav` name the same file, it gets the sound, and the picture is refused.
