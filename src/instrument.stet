@@ -15,11 +15,24 @@ pub data Instrument {
 // Fret 0 is the open string. Other frets are counted along the neck, even on a short string.
 pub data Place { string: Size, fret: Fret }
 
-// `steps` has the semitones from each fret to the next, and repeats along the neck. It's [1] for
-// most instruments.
+// Whether `semitones` is the table for a neck with these steps. `steps` has the semitones from each
+// fret to the next, and repeats along the neck. It's [1] for most instruments.
+pub spec fn has_steps(semitones: [u16], steps: [u8]) -> Bool {
+  if semitones.size == 0 or steps.size == 0 or semitones[0] != 0 { return false }
+  every fret in 1..semitones.size {
+    semitones[fret] - semitones[fret - 1] == steps[(fret - 1) % steps.size]
+  }
+}
+
 pub fn fret_semitones(fret_count: Fret, steps: [u8]) -> List<u16> {
   require steps.size > 0
   claim result.size == fret_count + 1
+  claim has_steps(result, steps)
+
+  // On a guitar or a banjo, fret 7 is seven semitones up.
+  claim if steps == [1] {
+    every fret, above_open in result { above_open == fret }
+  }
 
   var semitones: List<u16> = [0]
   for fret in 0..fret_count { semitones.push(semitones[fret] + steps[fret % steps.size]) }

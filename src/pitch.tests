@@ -26,6 +26,18 @@ test "the natural notes make a major scale in every octave" {
   }
 }
 
+test "every accidental moves every natural note, and never wraps round to another octave" {
+  (accidental, semitones) = each(("#", 1), ("♯", 1), ("##", 2), ("b", -1), ("♭", -1), ("bb", -2))
+  for octave in 0..10 {
+    for letter in ["C", "D", "E", "F", "G", "A", "B"] {
+      natural = pitch_of("{letter}{octave}") else panic("a natural note has a pitch")
+      name = "{letter}{accidental}{octave}"
+      expected = Pitch.of(natural + semitones).map(pitch => Note { pitch, name })
+      expect parse_note(name) == expected and parse_note(name.lower_ascii()) == expected
+    }
+  }
+}
+
 test "what isn't a note is refused" {
   expect parse_note(each("", "G", "G#", "4", "H4", "G10", "G-1", "G#b4", "Cb0", "B#9", "é4"))
     is none

@@ -1,6 +1,6 @@
 // A tune's file: settings such as `reach: 4`, one to a line, and the melody on the other lines.
 import ./hand { Reach }
-import ./instrument { Fret, Instrument, String, fret_semitones }
+import ./instrument { Fret, Instrument, String, fret_semitones, has_steps }
 import ./melody { Event, Melody }
 import ./pitch { parse_note }
 
@@ -154,6 +154,15 @@ fn add_words(edit melody: Melody, words: Str, line: Int) {
 // The strings, the frets and the reach have no defaults, since a wrong guess would give a fingering
 // that she can't play.
 fn assemble(settings: Settings, events: [Event]) -> Tune {
+  // The tune has the instrument, the reach and the melody that were read.
+  claim if succeeds {
+    result.instrument.strings == settings.strings
+      and result.instrument.last_fret() == settings.frets
+      and has_steps(result.instrument.semitones, settings.steps)
+  }
+
+  claim if succeeds { result.reach == settings.reach and result.events == events }
+
   strings = settings.strings else fail Mistake.missing_setting(:strings)
   frets = settings.frets else fail Mistake.missing_setting(:frets)
   reach = settings.reach else fail Mistake.missing_setting(:reach)

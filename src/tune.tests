@@ -19,6 +19,13 @@ test "a tune with every part" {
     == [("r", 1, 9), ("F#4", 1, 9), ("G4", 2, 10)]
 }
 
+test "the steps repeat along the neck, and are semitones unless they're given" {
+  neck = "strings: D4\nfrets: 9\nreach: 4\nD4\n"
+  expect parse(neck).instrument.semitones == [0, 1, 2, 3, 4, 5, 6, 7, 8, 9]
+  expect parse(neck + "steps: 2 2 1 2 2 1 2").instrument.semitones
+    == [0, 2, 4, 5, 7, 9, 10, 12, 14, 16]
+}
+
 test "a file from Windows reads the same" {
   text = open_g_banjo + "G4 A4\n"
   expect parse("\u{FEFF}" + text.replace("\n", "\r\n")) == parse(text)
