@@ -19,6 +19,9 @@ pub spec fn is_faithful(step: Step, event: Event, instrument: Instrument, reach:
 pub fn search(events: [Event], instrument: Instrument, reach: Reach) -> List<Step> {
   claim result.size == events.size
   claim every at, step in result { is_faithful(step, events[at], instrument, reach) }
+  claim every step in result {
+    if step is :play(grip) { grip.suits_finger(reach) }
+  }
 
   choices = cheapest_choices(events, instrument, reach)
   List.filled_by(events.size, at => chosen_step(events[at], choices[at], instrument, reach))
@@ -26,6 +29,7 @@ pub fn search(events: [Event], instrument: Instrument, reach: Reach) -> List<Ste
 
 fn chosen_step(event: Event, choice: Size, instrument: Instrument, reach: Reach) -> Step {
   claim is_faithful(result, event, instrument, reach)
+  claim if result is :play(grip) { grip.suits_finger(reach) }
 
   note = event.note else return :rest
   options = grips(instrument, reach, note.pitch)

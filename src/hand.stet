@@ -41,6 +41,11 @@ fn can_press(finger: Finger, offset: Int, reach: Reach) -> Bool {
   home_offset(finger - 1, reach) <= offset <= home_offset(finger, reach)
 }
 
+// Whether the note is pressed by a finger that can get to its fret.
+pub spec fn Grip.suits_finger(self, reach: Reach) -> Bool {
+  @finger == 0 or can_press(@finger, @fret - @position, reach)
+}
+
 fn grips_at(pitch: Pitch, place: Place, last_fret: Fret, reach: Reach) -> List<Grip> {
   require last_fret >= 1
   claim not result.is_empty()
@@ -48,7 +53,7 @@ fn grips_at(pitch: Pitch, place: Place, last_fret: Fret, reach: Reach) -> List<G
     grip.pitch == pitch and grip.string == place.string and grip.fret == place.fret
   }
 
-  claim every grip in result { grip.is_within(reach) }
+  claim every grip in result { grip.is_within(reach) and grip.suits_finger(reach) }
 
   Place { string, fret } = place
   var found = List<Grip>()
@@ -74,7 +79,10 @@ fn grips_at(pitch: Pitch, place: Place, last_fret: Fret, reach: Reach) -> List<G
 
 // Lists every way to play a pitch.
 pub fn grips(instrument: Instrument, reach: Reach, pitch: Pitch) -> List<Grip> {
-  claim every grip in result { grip.plays(instrument, reach, pitch) }
+  claim every grip in result {
+    grip.plays(instrument, reach, pitch) and grip.suits_finger(reach)
+  }
+
   claim if result.is_empty() { not instrument.can_play(pitch) }
 
   instrument.places(pitch).flat_map(place => grips_at(pitch, place, instrument.last_fret(), reach))

@@ -44,5 +44,10 @@ pub spec fn can_sound_together(first: Step, second: Step, reach: Int) -> Bool {
   :play(a) = first else return true
   :play(b) = second else return true
   if a.string == b.string { return false }
-  a.fret == 0 or b.fret == 0 or (a.finger != b.finger and (a.fret - b.fret).abs() + 1 <= reach)
+  if a.fret == 0 or b.fret == 0 { return true }
+  are_crossed = if a.finger < b.finger { a.fret > b.fret } else { a.fret < b.fret }
+  a.finger != b.finger
+    and not are_crossed
+    and a.position == b.position
+    and (a.fret - b.fret).abs() + 1 <= reach
 }

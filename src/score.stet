@@ -17,7 +17,8 @@ pub type Score {
   }
   // A note rings until its string is plucked again or released, and no longer.
   claim every at, end in @ring_ends { rings_until(@steps, at, end) }
-  // Notes that sound at once are on different strings, and one hand can hold them.
+  // Notes that sound at once are on different strings, and one hand can hold them, in one
+  // position and without crossing its fingers.
   claim every at in 0..@steps.size {
     every later in at + 1..@steps.size {
       if later < @ring_ends[at] { can_sound_together(@steps[at], @steps[later], @tune.reach) }
