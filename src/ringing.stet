@@ -2,10 +2,22 @@
 import ./fingering { Step }
 import ./hand { Grip }
 
+// Whether the note that `held` played can go on ringing through a later step, in the words of
+// NOTES.md. This is what `stops` is checked against, so the two mustn't share any code.
+pub spec fn rings_through(held: Grip, later: Step) -> Bool {
+  :play(next) = later else return later is :unplayable
+  if next.string == held.string { return false }
+  if held.fret == 0 { return true }
+  next.finger != held.finger
+    and next.position == held.position
+    and next.pitch != held.pitch + 1
+    and next.pitch != held.pitch - 1
+}
+
 // Whether a later step ends the note that `held` played. A pressed note is released when its finger
 // is needed elsewhere, when the hand moves, or when it would clash with a note a semitone away. A
 // rest releases every string.
-pub fn stops(held: Grip, later: Step) -> Bool {
+fn stops(held: Grip, later: Step) -> Bool {
   match later {
     :play(next) => {
       clashes = (next.pitch - held.pitch).abs() == 1
@@ -21,8 +33,8 @@ pub fn stops(held: Grip, later: Step) -> Bool {
 pub spec fn rings_until(steps: [Step], at: Int, end: Int) -> Bool {
   if not 0 <= at < end <= steps.size { return false }
   :play(held) = steps[at] else return end == at + 1
-  (end == steps.size or stops(held, steps[end]))
-    and every between in at + 1..end { not stops(held, steps[between]) }
+  (end == steps.size or not rings_through(held, steps[end]))
+    and every between in at + 1..end { rings_through(held, steps[between]) }
 }
 
 // Returns the step that stops this one's note, or `steps.size` if it rings to the end of the tune.

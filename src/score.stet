@@ -17,6 +17,16 @@ pub type Score {
   }
   // A note rings until its string is plucked again or released, and no longer.
   claim every at, end in @ring_ends { rings_until(@steps, at, end) }
+  // Nothing sounds during a rest that she wrote.
+  claim every at, end in @ring_ends {
+    every later in at + 1..end { @tune.events[later].note is not none }
+  }
+  // An open string is never cut off by a note on another string.
+  claim every at, end in @ring_ends {
+    if end < @steps.size and @steps[at] is :play(held) and @steps[end] is :play(next) {
+      held.fret > 0 or held.string == next.string
+    }
+  }
   // Notes that sound at once are on different strings, and one hand can hold them, in one
   // position and without crossing its fingers.
   claim every at in 0..@steps.size {
