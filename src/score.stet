@@ -2,6 +2,8 @@
 import ./effort { Approach, Shift, shift_between }
 import ./fingering { Step, is_faithful, search }
 import ./hand { Grip }
+import ./instrument { Instrument }
+import ./melody { Event }
 import ./ringing { can_sound_together, ring_end, rings_until }
 import ./tune { Tune }
 
@@ -78,12 +80,32 @@ pub fn Score.summary(self) -> List<Text> {
   ]
 }
 
+// The notes among these that no string and fret can play, in the order that they're written.
+pub spec fn unplayable_notes(events: [Event], instrument: Instrument) -> [Event] {
+  events.filter(event => event.note is some(note) and not instrument.can_play(note.pitch))
+}
+
+// Whether a message begins with the note's name as she wrote it, its bar and its line.
+pub spec fn names(message: Str, event: Event) -> Bool {
+  event.note is some(note)
+    and message.starts_with("{note.name} in bar {event.bar} (line {event.line}) can't be played")
+}
+
 // A line for each note that can't be played, which names it and says why.
 pub fn Score.complaints(self) -> List<Text> {
   claim result.size == @steps.count(step => step is :unplayable)
+  claim result.size == unplayable_notes(@tune.events, @tune.instrument).size
+  claim every at, event in unplayable_notes(@tune.events, @tune.instrument) {
+    names(result[at], event)
+  }
 
   var lines = List<Text>()
   for at, step in @steps {
+    invariant lines.size == unplayable_notes(@tune.events[..at], @tune.instrument).size
+    invariant every index, event in unplayable_notes(@tune.events[..at], @tune.instrument) {
+      names(lines[index], event)
+    }
+
     if step is not :unplayable { continue }
     event = @tune.events[at]
     note = event.note else panic("an unplayable step has a note")

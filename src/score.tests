@@ -18,3 +18,11 @@ test "every unplayable note is named as it was written" {
   expect score_of(one_string + "steps: 2\nC#4 D4").complaints()
     == ["C#4 in bar 1 (line 5) can't be played: no string has a fret for it"]
 }
+
+test "the reason for a missing note allows for a short string" {
+  expect score_of("strings: G4@5\nfrets: 7\nsteps: 2\nreach: 4\nF#4 A#4 B4 C5").complaints() == [
+    "F#4 in bar 1 (line 5) can't be played: it's below the lowest string",
+    "A#4 in bar 1 (line 5) can't be played: no string has a fret for it",
+    "C5 in bar 1 (line 5) can't be played: it's above the highest fret",
+  ]
+}
