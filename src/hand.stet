@@ -21,7 +21,15 @@ pub spec fn Grip.is_within(self, reach: Int) -> Bool {
 }
 
 pub spec fn Grip.plays(self, instrument: Instrument, reach: Int, pitch: Int) -> Bool {
-  @pitch == pitch and instrument.sounds(@string, @fret, pitch) and @is_within(reach)
+  @pitch == pitch
+    and instrument.sounds(@string, @fret, pitch)
+    and @is_within(reach)
+    and 1 <= @position <= instrument.last_fret()
+}
+
+// Whether one of these grips is at this fret, with the hand in this position.
+pub spec fn offers(grips: [Grip], fret: Int, position: Int) -> Bool {
+  any grip in grips { grip.fret == fret and grip.position == position }
 }
 
 // How many frets above the index finger a finger lies when the hand is spread evenly.
@@ -47,13 +55,21 @@ pub spec fn Grip.suits_finger(self, reach: Reach) -> Bool {
 }
 
 fn grips_at(pitch: Pitch, place: Place, last_fret: Fret, reach: Reach) -> List<Grip> {
-  require last_fret >= 1
+  require last_fret >= 1, place.fret <= last_fret
   claim not result.is_empty()
   claim every grip in result {
     grip.pitch == pitch and grip.string == place.string and grip.fret == place.fret
   }
 
   claim every grip in result { grip.is_within(reach) and grip.suits_finger(reach) }
+  claim every grip in result { 1 <= grip.position <= last_fret }
+
+  // Every position from which the hand covers the fret has a finger for it.
+  claim every position in 1..=last_fret {
+    if place.fret == 0 or position <= place.fret < position + reach {
+      offers(result, place.fret, position)
+    }
+  }
 
   Place { string, fret } = place
   var found = List<Grip>()
@@ -66,8 +82,18 @@ fn grips_at(pitch: Pitch, place: Place, last_fret: Fret, reach: Reach) -> List<G
   }
 
   found.push(Grip { pitch, string, fret, finger: 1, position: fret })
-  for finger in 2..=4 {
-    for position in 1..=fret {
+  for finger in 2..5 {
+    invariant every done in 1..=fret {
+      if fret - done <= home_offset(finger - 1, reach) { offers(found, fret, done) }
+    }
+
+    for position in 1..fret + 1 {
+      invariant every done in 1..=fret {
+        if fret - done <= home_offset(if done < position { finger } else { finger - 1 }, reach) {
+          offers(found, fret, done)
+        }
+      }
+
       if can_press(finger, fret - position, reach) {
         found.push(Grip { pitch, string, fret, finger, position })
       }
@@ -83,7 +109,10 @@ pub fn grips(instrument: Instrument, reach: Reach, pitch: Pitch) -> List<Grip> {
     grip.plays(instrument, reach, pitch) and grip.suits_finger(reach)
   }
 
-  claim if result.is_empty() { not instrument.can_play(pitch) }
+  claim result.is_empty() == not instrument.can_play(pitch)
+  claim every grip: Grip {
+    if grip.plays(instrument, reach, pitch) { offers(result, grip.fret, grip.position) }
+  }
 
   instrument.places(pitch).flat_map(place => grips_at(pitch, place, instrument.last_fret(), reach))
 }

@@ -58,6 +58,9 @@ pub spec fn Instrument.can_play(self, pitch: Int) -> Bool {
 pub fn Instrument.places(self, pitch: Pitch) -> List<Place> {
   claim every place in result { @sounds(place.string, place.fret, pitch) }
   claim if result.is_empty() { not @can_play(pitch) }
+  claim every place: Place {
+    if @sounds(place.string, place.fret, pitch) { result.has(place) }
+  }
 
   var places = List<Place>()
   for index, string in @strings {
