@@ -15,6 +15,24 @@ pub spec fn is_faithful(step: Step, event: Event, instrument: Instrument, reach:
   }
 }
 
+// Whether the hand has to go straight from a pressed note to another position to play step `at`.
+// This is README.md's definition, and shares no code with the costs that the search adds up.
+pub spec fn is_awkward(steps: [Step], at: Int) -> Bool {
+  if not 1 <= at < steps.size { return false }
+  steps[at - 1] is :play(from)
+    and steps[at] is :play(to)
+    and from.fret > 0
+    and from.position != to.position
+}
+
+// How many of the steps before `end` take an awkward shift.
+pub spec fn awkward_shifts(steps: [Step], end: Int) -> Int {
+  claim result >= 0
+
+  if end <= 0 { return 0 }
+  awkward_shifts(steps, end - 1) + if is_awkward(steps, end - 1) { 1 } else { 0 }
+}
+
 // Returns the fingering with the fewest awkward shifts, and among those, the least effort.
 pub fn search(events: [Event], instrument: Instrument, reach: Reach) -> List<Step> {
   claim result.size == events.size

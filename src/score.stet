@@ -1,6 +1,6 @@
 // A tune with its fingering. Everything that's printed, drawn or played is made from a Score.
 import ./effort { Approach, Shift, shift_between }
-import ./fingering { Step, is_faithful, search }
+import ./fingering { Step, awkward_shifts, is_awkward, is_faithful, search }
 import ./hand { Grip }
 import ./instrument { Instrument }
 import ./melody { Event }
@@ -47,8 +47,20 @@ pub fn Score.new(take tune: Tune) -> Score {
 
 // How the hand arrives at each step.
 pub fn Score.shifts(self) -> List<Shift> {
+  claim result.size == @steps.size
+  claim every at, shift in result { (shift == :awkward) == is_awkward(@steps, at) }
+  claim result.count(shift => shift == :awkward) == awkward_shifts(@steps, @steps.size)
+
   var shifts = List<Shift>(), previous: Grip? = none, approach = Approach.after_silence
   for at, step in @steps {
+    invariant if at > 0 and @steps[at - 1] is :play(last) {
+      previous == last and approach is :straight_after(_)
+    } else {
+      approach is :after_silence
+    }
+
+    invariant shifts.count(shift => shift == :awkward) == awkward_shifts(@steps, at)
+
     if step is :play(grip) {
       shifts.push(previous.map(from => shift_between(from, grip, approach)) else :stay)
       previous = grip
@@ -64,6 +76,9 @@ pub fn Score.shifts(self) -> List<Shift> {
 
 // Two lines that say what the fingering is for, and how hard it is.
 pub fn Score.summary(self) -> List<Text> {
+  claim result.size == 2
+  claim result[1].ends_with(", {awkward_shifts(@steps, @steps.size)} awkward.")
+
   tuning = @tune.instrument.strings.reversed().map(string => {
     if string.nut == 0 { string.open.name } else { "{string.open.name}@{string.nut}" }
   })
