@@ -1,4 +1,6 @@
 // Chooses a string, a fret and a finger for each note of a melody.
+part proofs/fewest_shifts
+
 import ./effort { Approach, Cost, grip_cost, move_cost }
 import ./hand { Grip, Reach, grips }
 import ./instrument { Instrument }
@@ -33,6 +35,31 @@ pub spec fn awkward_shifts(steps: [Step], end: Int) -> Int {
   awkward_shifts(steps, end - 1) + if is_awkward(steps, end - 1) { 1 } else { 0 }
 }
 
+pub spec fn is_fingering(
+  steps: [Step],
+  events: [Event],
+  instrument: Instrument,
+  reach: Int,
+) -> Bool {
+  steps.size == events.size
+    and every at, step in steps { is_faithful(step, events[at], instrument, reach) }
+}
+
+// Whether no way to play the melody, with any strings, fingers and positions that are within the
+// reach, has fewer awkward shifts than `steps`.
+pub spec fn is_smoothest(
+  steps: [Step],
+  events: [Event],
+  instrument: Instrument,
+  reach: Int,
+) -> Bool {
+  every rival: List<Step> {
+    if is_fingering(rival, events, instrument, reach) {
+      awkward_shifts(steps, steps.size) <= awkward_shifts(rival, rival.size)
+    }
+  }
+}
+
 // Returns the fingering with the fewest awkward shifts, and among those, the least effort.
 pub fn search(events: [Event], instrument: Instrument, reach: Reach) -> List<Step> {
   claim result.size == events.size
@@ -41,55 +68,119 @@ pub fn search(events: [Event], instrument: Instrument, reach: Reach) -> List<Ste
     if step is :play(grip) { grip.suits_finger(reach) }
   }
 
-  choices = cheapest_choices(events, instrument, reach)
-  List.filled_by(events.size, at => chosen_step(events[at], choices[at], instrument, reach))
+  claim is_smoothest(result, events, instrument, reach)
+
+  (choices, layers) = cheapest_choices(events, instrument, reach)
+  steps = List.filled_by(events.size, at => chosen_step(events[at], choices[at], instrument, reach))
+  prove every at, step in steps {
+    if step is :play(grip) {
+      choices[at] < layers[at + 1].size and grip == layers[at + 1][choices[at]].grip
+    }
+  } by {
+    prove is_next_layer(layers[at], layers[at + 1], events, at, instrument, reach)
+  }
+
+  proof a_traced_fingering_costs_its_route(
+    steps, choices, layers, events, instrument, reach, events.size,
+  )
+  prove every rival: List<Step> {
+    if is_fingering(rival, events, instrument, reach) {
+      awkward_shifts(steps, events.size) <= awkward_shifts(rival, events.size)
+    }
+  } by {
+    no_fingering_beats_a_layer(rival, layers, events, instrument, reach, events.size)
+  }
+
+  steps
+}
+
+// The ways to play an event, or none if it's a rest or can't be played.
+fn grips_for(event: Event, instrument: Instrument, reach: Reach) -> List<Grip>? {
+  options = grips(instrument, reach, (try event.note).pitch)
+  if options.is_empty() { none } else { options }
 }
 
 fn chosen_step(event: Event, choice: Size, instrument: Instrument, reach: Reach) -> Step {
   claim is_faithful(result, event, instrument, reach)
   claim if result is :play(grip) { grip.suits_finger(reach) }
+  claim if result is :play(grip) {
+    grips_for(event, instrument, reach) is some(options) and options.get(choice) == grip
+  }
 
-  note = event.note else return :rest
-  options = grips(instrument, reach, note.pitch)
-  if options.is_empty() { :unplayable } else { :play(options[choice]) }
+  if event.note is none { return :rest }
+  options = grips_for(event, instrument, reach) else return :unplayable
+  :play(options[choice])
 }
 
 // The cheapest way to play the melody so far that ends with this grip. `previous` says which of
 // the previous note's routes it continues.
 data Route { grip: Grip, cost: Cost, previous: Size }
 
-// For each event, says which of its grips to use, or 0 if it has none. This is the Viterbi
-// algorithm: a cost depends only on two notes in a row, so one route for each grip is enough.
-fn cheapest_choices(events: [Event], instrument: Instrument, reach: Reach) -> List<Size> {
+// For each event that has grips, says which of them to use. This is the Viterbi algorithm: a cost
+// depends only on two notes in a row, so one route for each grip is enough. Only the proof gets the
+// routes of every event, which would take too much memory to keep.
+fn cheapest_choices(
+  events: [Event],
+  instrument: Instrument,
+  reach: Reach,
+) -> (List<Size>, ProofOnly<List<List<Route>>>) {
+  claim are_layers(result.1, events, instrument, reach)
+  claim is_traced(result.0, result.1, events, instrument)
+
   var routes = List<Route>(), approach = Approach.after_silence
   var links = List<List<Size>>()
-  for event in events {
-    options = event.note.map(note => grips(instrument, reach, note.pitch)) else []
-    if options.is_empty() {
-      links.push([])
-      approach = :after_silence
-    } else {
+  spec var layers: List<List<Route>> = [[]]
+  for at, event in events {
+    invariant layers.size == at + 1 and links.size == at and layers[at] == routes
+    invariant are_layers(layers, events, instrument, reach)
+    invariant (approach is :straight_after(_)) == is_played(events, at - 1, instrument)
+    invariant every done, previous in links {
+      are_links(previous, layers[done + 1], is_played(events, done, instrument))
+    }
+
+    if grips_for(event, instrument, reach) is some(options) {
       routes = options.map(grip => {
         cheapest_route(routes, approach, grip, grip_cost(grip, instrument, reach))
       })
 
       links.push(routes.map(route => route.previous))
       approach = :straight_after(event.length)
+    } else {
+      links.push([])
+      approach = :after_silence
     }
+
+    prove is_next_layer(layers[at], routes, events, at, instrument, reach)
+    prove are_links(links[at], routes, is_played(events, at, instrument))
+    spec layers = layers + [routes]
   }
 
   var choices = List<Size>.filled(events.size, 0)
-  var choice: Size = routes.find_min_by(route => route.cost) else return choices
+  var choice: Size = routes.find_min_by(route => route.cost) else 0
   for at, previous in reverse links {
-    if previous.is_empty() { continue }
+    invariant choices.size == events.size
+    invariant is_cheapest(routes, if at == events.size { choice } else { choices[events.size - 1] })
+    invariant if at < events.size {
+      leads_to(layers, events, instrument, at, choice, choices[at])
+    }
+
+    invariant every later in at + 1..events.size {
+      leads_to(layers, events, instrument, later, choices[later - 1], choices[later])
+    }
+
     choices[at] = choice
-    choice = previous[choice]
+    if not previous.is_empty() { choice = previous[choice] }
   }
 
-  choices
+  (choices, proof_only(layers))
 }
 
 fn cheapest_route(routes: [Route], approach: Approach, grip: Grip, own_cost: Cost) -> Route {
+  claim result.grip == grip
+  claim if own_cost.awkward_shifts == 0 {
+    continues_best(routes, result, approach is :straight_after(_))
+  }
+
   costs = routes.map(route => route.cost.plus(move_cost(route.grip, grip, approach)))
   previous = costs.find_min_by(cost => cost) else return Route { grip, cost: own_cost, previous: 0 }
   Route { grip, cost: costs[previous].plus(own_cost), previous }

@@ -1,6 +1,6 @@
 // A tune with its fingering. Everything that's printed, drawn or played is made from a Score.
 import ./effort { Approach, Shift, shift_between }
-import ./fingering { Step, awkward_shifts, is_awkward, is_faithful, search }
+import ./fingering { Step, awkward_shifts, is_awkward, is_faithful, is_smoothest, search }
 import ./hand { Grip }
 import ./instrument { Instrument }
 import ./melody { Event }
@@ -17,6 +17,8 @@ pub type Score {
   claim every at, step in @steps {
     is_faithful(step, @tune.events[at], @tune.instrument, @tune.reach)
   }
+  // No other fingering has fewer awkward shifts.
+  claim is_smoothest(@steps, @tune.events, @tune.instrument, @tune.reach)
   // A note rings until its string is plucked again or released, and no longer.
   claim every at, end in @ring_ends { rings_until(@steps, at, end) }
   // Nothing sounds during a rest that she wrote.
