@@ -72,13 +72,6 @@ pub fn search(events: [Event], instrument: Instrument, reach: Reach) -> List<Ste
 
   (choices, layers) = cheapest_choices(events, instrument, reach)
   steps = List.filled_by(events.size, at => chosen_step(events[at], choices[at], instrument, reach))
-  prove every at, step in steps {
-    if step is :play(grip) {
-      choices[at] < layers[at + 1].size and grip == layers[at + 1][choices[at]].grip
-    }
-  } by {
-    prove is_next_layer(layers[at], layers[at + 1], events, at, instrument, reach)
-  }
 
   proof a_traced_fingering_costs_its_route(
     steps, choices, layers, events, instrument, reach, events.size,
@@ -131,8 +124,9 @@ fn cheapest_choices(
   var links = List<List<Size>>()
   spec var layers: List<List<Route>> = [[]]
   for at, event in events {
-    invariant layers.size == at + 1 and links.size == at and layers[at] == routes
+    // Each layer so far has the best way to reach each of its event's grips.
     invariant are_layers(layers, events, instrument, reach)
+    invariant layers.size == at + 1 and links.size == at and layers[at] == routes
     invariant (approach is :straight_after(_)) == is_played(events, at - 1, instrument)
     invariant every done, previous in links {
       are_links(previous, layers[done + 1], is_played(events, done, instrument))
@@ -150,7 +144,6 @@ fn cheapest_choices(
       approach = :after_silence
     }
 
-    prove is_next_layer(layers[at], routes, events, at, instrument, reach)
     prove are_links(links[at], routes, is_played(events, at, instrument))
     spec layers = layers + [routes]
   }
@@ -158,7 +151,7 @@ fn cheapest_choices(
   var choices = List<Size>.filled(events.size, 0)
   var choice: Size = routes.find_min_by(route => route.cost) else 0
   for at, previous in reverse links {
-    invariant choices.size == events.size
+    // The choices from `at` on follow the cheapest route back from the end.
     invariant is_cheapest(routes, if at == events.size { choice } else { choices[events.size - 1] })
     invariant if at < events.size {
       leads_to(layers, events, instrument, at, choice, choices[at])

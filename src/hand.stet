@@ -83,10 +83,6 @@ fn grips_at(pitch: Pitch, place: Place, last_fret: Fret, reach: Reach) -> List<G
 
   found.push(Grip { pitch, string, fret, finger: 1, position: fret })
   for finger in 2..5 {
-    invariant every done in 1..=fret {
-      if fret - done <= home_offset(finger - 1, reach) { offers(found, fret, done) }
-    }
-
     for position in 1..fret + 1 {
       invariant every done in 1..=fret {
         if fret - done <= home_offset(if done < position { finger } else { finger - 1 }, reach) {

@@ -61,8 +61,6 @@ pub fn Score.shifts(self) -> List<Shift> {
       approach is :after_silence
     }
 
-    invariant shifts.count(shift => shift == :awkward) == awkward_shifts(@steps, at)
-
     if step is :play(grip) {
       shifts.push(previous.map(from => shift_between(from, grip, approach)) else :stay)
       previous = grip

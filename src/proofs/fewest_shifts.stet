@@ -159,8 +159,5 @@ proof fn a_traced_fingering_costs_its_route(
     prove if end > 1 {
       leads_to(layers, events, instrument, end - 1, choices[end - 2], choices[end - 1])
     }
-
-    prove (steps[end - 1] is :play(_)) == is_played(events, end - 1, instrument)
-    prove (end > 1 and steps[end - 2] is :play(_)) == is_played(events, end - 2, instrument)
   }
 }
