@@ -40,7 +40,7 @@ fn column(events: [Event], at: Size, step: Step, shift: Shift) -> Column {
   name = event.note?.name else "rest"
   beats = beats_text(event.length)
 
-  // Longer notes get more room. The least is enough for a position such as "12!" and a space.
+  // Longer notes get more room. The least is enough for any fret and a space.
   room = if event.length < ticks_per_beat {
     4
   } else if event.length < 2 * ticks_per_beat {
@@ -49,7 +49,8 @@ fn column(events: [Event], at: Size, step: Step, shift: Shift) -> Column {
     8
   }
 
-  width = max(room, max(name.char_count(), beats.size) + 1)
+  hand = hand_mark(step, shift, is_first_pressed: false)
+  width = max(room, max(name.char_count(), max(beats.size, hand.size)) + 1)
   Column { name, beats, step, shift, width, ends_bar: ends_bar(events, at) }
 }
 
@@ -70,13 +71,16 @@ fn row_lines(score: Score, row: Row, columns: [Column]) -> List<Text> {
 
   // Each row repeats the position, so that she can start from any of them.
   first_pressed = columns.find_where(each => each.step is :play(grip) and not grip.is_open())
-  lines.push(label_line("hand", columns, at => hand_mark(columns[at], at == first_pressed)))
+  lines.push(label_line("hand", columns, at => {
+    hand_mark(columns[at].step, columns[at].shift, at == first_pressed)
+  }))
+
   lines
 }
 
-fn hand_mark(each: Column, is_first_pressed: Bool) -> Text {
-  :play(grip) = each.step else return ""
-  match each.shift {
+fn hand_mark(step: Step, shift: Shift, is_first_pressed: Bool) -> Text {
+  :play(grip) = step else return ""
+  match shift {
     :awkward => "{grip.position}!"
     :easy => "{grip.position}"
     :stay => if is_first_pressed { "{grip.position}" } else { "" }

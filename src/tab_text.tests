@@ -1,3 +1,5 @@
+import ./pieces { any_piece }
+import ./player { Action, Mark, Press, Reading, expect_faithful }
 import ./samples { note, open_g_banjo, score_of }
 
 // Reads the pitches off printed tablature as a player would, from the string lines alone.
@@ -35,4 +37,79 @@ test "the printed frets give the written pitches, on lines that fit the page" (
   tab = render(score_of(open_g_banjo + "G4 " + words.join(" ")))
   expect pitches_shown(tab) == [67] + melody.map(item => Int(item.0))
   expect tab.lines().all(line => line.size <= 80)
+}
+
+// What's written in this column of a line, up to the next gap.
+fn cell(line: [Char], column: Int) -> Text {
+  var text = ""
+  for at in column..line.size {
+    if line[at] is ' ' | '-' | '|' { break }
+    text.push_char(line[at])
+  }
+
+  text
+}
+
+// Reads down from each note's name. She may start at any row, so nothing carries over from another.
+fn read_row(row: Str, edit reading: Reading) {
+  lines = row.lines().map(line => line.char_list())
+  [heading, notes, beats, ..] = lines else panic("a row has its names and beats")
+  [.., fingers, hands] = lines else panic("a row has its fingers and hand")
+  strings = lines[3..lines.size - 2]
+  reading.labels.push(row.lines()[3..lines.size - 2].map(line => Text(line.cut('|').0.trim())))
+
+  var bar = cell(heading, 4).to_int() else panic("a row starts with its bar")
+  var hand: Int? = none
+  for column in 9..strings[0].size {
+    if strings[0][column] == '|' { bar += 1 }
+    name = cell(notes, column)
+    if name.is_empty() or notes[column - 1] != ' ' { continue }
+    position = cell(hands, column)
+    if not position.is_empty() { hand = position.trim_suffix("!").to_int() }
+    action = read_action(strings.map(line => cell(line, column)), cell(fingers, column), hand)
+    is_awkward = position.ends_with("!")
+    reading.marks.push(Mark { name, beats: cell(beats, column), bar, action, is_awkward })
+  }
+}
+
+fn read_action(frets: [Text], finger: Str, hand: Int?) -> Action {
+  string = frets.find_where(fret => fret.to_int() is not none) else {
+    expect finger == ""
+    if frets.all(fret => fret == "?") { return :missing }
+    expect frets.all(fret => fret == "")
+    return :rest
+  }
+
+  expect frets.count(fret => fret != "") == 1
+  if frets[string] == "0" and finger == "" { return :open(string) }
+  :press(Press {
+    string,
+    fret: frets[string].to_int() else panic("a fret is a number"),
+    finger: finger.to_int() else panic("a pressed note has a finger"),
+    hand: hand else panic("a pressed note has a position"),
+  })
+}
+
+fn read_page(tab: Str) -> Reading {
+  var reading = Reading { labels: [], marks: [], sentences: [] }
+  for block in tab.split_text("\n\n") {
+    if block.starts_with("bar ") {
+      read_row(block, edit reading)
+    } else {
+      for line in block.lines() { reading.sentences.push(line) }
+    }
+  }
+
+  reading
+}
+
+test "every row can be played as it's printed, on any instrument and with any reach" (seed: u32) {
+  piece = any_piece(seed)
+  score = score_of(piece.text())
+  expect_faithful(read_page(render(score)), piece, score)
+}
+
+test "awkward shifts past fret 99 don't run together" {
+  tab = render(score_of("strings: C0\nfrets: 119\nreach: 1\nC9:1/2 D9 E9"))
+  expect tab.lines().has("hand     108 110! 112!")
 }

@@ -1,0 +1,100 @@
+// What a player reads off the tablature, in print or in the picture, and what she needs of it.
+import ./pieces { Piece, name_of }
+import ./score { Score }
+
+// `hand` is the last position that the row has shown.
+pub data Press { string: Int, fret: Int, finger: Int, hand: Int }
+
+pub type Action = open(string: Int) | press(Press) | rest | missing
+
+pub data Mark { name: Text, beats: Text, bar: Int, action: Action, is_awkward: Bool }
+
+// `labels` has those of each row's strings, and `sentences` has the text around the rows.
+pub data Reading { labels: List<List<Text>>, marks: List<Mark>, sentences: List<Text> }
+
+// Checks the page against the rules, and against the fingering that they were proved of.
+pub fn expect_faithful(reading: Reading, piece: Piece, score: Score) {
+  tuning = List.filled_by(piece.strings.size, at => "{at + 1} {name_of(piece.strings[at].open)}")
+  expect reading.labels.all(labels => labels == tuning)
+  expect reading.marks.map(mark => (mark.name, mark.beats, mark.bar))
+    == piece.melody.map(written => (written.name, written.beats, written.bar))
+  expect reading.marks.map(mark => mark.action) == actions_of(score)
+  expect_playable(reading.marks, piece)
+  expect_shifts_shown(reading)
+  expect reading.sentences.filter(line => line.starts_with("? ")) == complaints_about(piece)
+}
+
+fn actions_of(score: Score) -> List<Action> {
+  score.steps.map(step => match step {
+    :play(grip) if grip.fret == 0 => :open(grip.string)
+    :play(grip) => :press(Press {
+      string: grip.string,
+      fret: grip.fret,
+      finger: grip.finger,
+      hand: grip.position,
+    })
+    :rest => :rest
+    :unplayable => :missing
+  })
+}
+
+fn expect_playable(marks: [Mark], piece: Piece) {
+  for at, mark in marks {
+    written = piece.melody[at].pitch
+    expect (written is none) == (mark.action == :rest)
+    match mark.action {
+      :open(string) => expect piece.pitch_at(string, 0) == written
+      :press(press) => {
+        expect piece.pitch_at(press.string, press.fret) == written
+        expect 1 <= press.hand <= press.fret < press.hand + piece.reach
+        expect 2 <= press.finger <= 4 or (press.finger == 1 and press.fret == press.hand)
+      }
+      :rest | :missing => expect piece.frets_for(written).is_empty()
+    }
+  }
+}
+
+// A ! is wherever the hand leaves one pressed note for the next, and the summary adds them up.
+fn expect_shifts_shown(reading: Reading) {
+  var hand: Int? = none, was_pressing = false, shifts = 0
+  for mark in reading.marks {
+    if mark.action is :press(press) {
+      has_moved = hand is not none and hand != press.hand
+      expect mark.is_awkward == (has_moved and was_pressing)
+      if has_moved { shifts += 1 }
+      hand = press.hand
+    } else {
+      expect not mark.is_awkward
+    }
+
+    was_pressing = mark.action is :press(_)
+  }
+
+  notes = reading.marks.count(mark => mark.action != :rest).with_noun("note", "notes")
+  moves = shifts.with_noun("shift", "shifts")
+  awkward = reading.marks.count(mark => mark.is_awkward)
+  expect reading.sentences.has("{notes}, {moves} of the hand, {awkward} awkward.")
+}
+
+fn complaints_about(piece: Piece) -> List<Text> {
+  var range = List<Int>()
+  for string in 0..piece.strings.size {
+    for fret in 0..=piece.frets {
+      if piece.pitch_at(string, fret) is some(pitch) { range.push(pitch) }
+    }
+  }
+
+  piece.melody.filter_map(written => {
+    pitch = try written.pitch
+    if range.has(pitch) { return none }
+    reason = if range.all(other => pitch < other) {
+      "it's below the lowest string"
+    } else if range.all(other => pitch > other) {
+      "it's above the highest fret"
+    } else {
+      "no string has a fret for it"
+    }
+
+    "? {written.name} in bar {written.bar} (line {written.bar + 4}) can't be played: {reason}"
+  })
+}
