@@ -1,3 +1,5 @@
+import ./pieces { any_piece }
+import ./player { Action, Mark, Press, Reading, expect_faithful }
 import ./samples { one_string, open_g_banjo, score_of }
 
 fn elements(svg: Str, class: Str) -> List<Text> {
@@ -40,4 +42,124 @@ test "an awkward shift is marked" {
 
 test "a title can't add markup" {
   expect render(score_of(one_string + "title: <b> & co\nC4")).contains("&lt;b&gt; &amp; co")
+}
+
+// An element that covers x to `right`, at height y. The tests below find each one by where it is.
+data Shape { class: Text, x: Int, right: Int, y: Int, text: Text }
+
+fn shape_of(element: Str) -> Shape? {
+  class = (element.cut_text("class=\"").1 else "").cut('"').0
+  if element.cut_text(" d=\"M").1 is some(path) {
+    [x, _, y, right, ..] =
+      path.split_in(ascii_set(" VH")).map(word => word.to_int()) else return none
+    return Shape { class, x: try x, right: try right, y: try y, text: "" }
+  }
+
+  x = try (attribute(element, "x") else attribute(element, "x1"))
+  y = try (attribute(element, "y") else attribute(element, "y1"))
+  right = attribute(element, "x2") else (x + (attribute(element, "width") else 0))
+  Shape { class, x, right, y, text: (try content(element)).replace("&#39;", "'") }
+}
+
+fn shapes_of(svg: Str) -> List<Shape> {
+  svg.replace("'", "\"").lines().filter_map(element => shape_of(element))
+}
+
+// One row of the picture. `lines` has its strings' lines, and `columns` its notes' names.
+data Drawn { bar: Int, lines: List<Shape>, columns: List<Shape>, shapes: List<Shape> }
+
+fn drawn_rows(shapes: [Shape]) -> List<Drawn> {
+  starts = shapes.filter(shape => shape.text.starts_with("bar "))
+  ends = shapes.filter(shape => shape.text == "hand")
+  List.filled_by(starts.size, at => {
+    inside = shapes.filter(shape => starts[at].y <= shape.y <= ends[at].y)
+    lines = inside.filter(shape => shape.class == "string").sorted_by(line => line.y)
+    Drawn {
+      bar: starts[at].text[4..].to_int() else panic("a row starts with its bar"),
+      lines,
+      columns: inside.filter(shape => shape.y == starts[at].y and shape.x > lines[0].x),
+      shapes: inside.sorted_by(shape => shape.x),
+    }
+  })
+}
+
+// What's written at x, level with a label in the margin.
+fn Drawn.beside(self, label: Str, x: Int) -> Text {
+  y = @shapes.first_where(shape => shape.text == label)?.y
+  @shapes.filter(shape => shape.x == x and shape.y == y).map(shape => shape.text).join(" ")
+}
+
+// A bracket's position is written under its first note.
+fn Drawn.position_at(self, x: Int) -> Int? {
+  [bracket] = @shapes.filter(each => each.class.starts_with("bracket") and each.x < x < each.right)
+    else return none
+  first = try @columns.first_where(column => column.x > bracket.x)
+  @beside("hand", first.x).trim_suffix("!").to_int()
+}
+
+fn Drawn.action_at(self, x: Int) -> Action {
+  frets = @shapes.filter(shape => shape.x == x and shape.class.starts_with("fret"))
+  finger = @beside("finger", x)
+  if frets.is_empty() and finger == "" { return :rest }
+  [fret] = frets else panic("a note has one fret")
+  if fret.text == "?" and finger == "" { return :missing }
+  string = @lines.find_where(line => line.y == fret.y - 5) else panic("a fret is on a string")
+  if fret.text == "0" and finger == "" { return :open(string) }
+  :press(Press {
+    string,
+    fret: fret.text.to_int() else panic("a fret is a number"),
+    finger: finger.to_int() else panic("a pressed note has a finger"),
+    hand: @position_at(x) else panic("a pressed note has one bracket"),
+  })
+}
+
+fn read_picture(svg: Str) -> Reading {
+  shapes = shapes_of(svg)
+  var reading = Reading { labels: [], marks: [], sentences: shapes.map(shape => shape.text) }
+  for row in drawn_rows(shapes) {
+    reading.labels.push(row.lines.map(line => {
+      row.shapes.first_where(shape => shape.y == line.y + 5 and shape.x < line.x)?.text else ""
+    }))
+
+    for column in row.columns {
+      bar_lines =
+        row.shapes.count(each => each.class == "bar" and row.lines[0].x < each.x < column.x)
+      reading.marks.push(Mark {
+        name: column.text,
+        beats: row.beside("beats", column.x),
+        bar: row.bar + bar_lines,
+        action: row.action_at(column.x),
+        is_awkward: row.beside("hand", column.x).ends_with("!"),
+      })
+    }
+  }
+
+  reading
+}
+
+test "every row can be played as it's drawn, on any instrument and with any reach" (seed: u32) {
+  piece = any_piece(seed)
+  score = score_of(piece.text())
+  expect_faithful(read_picture(render(score)), piece, score)
+}
+
+// For each note or rest, the strings that have a band running through it.
+fn strings_banded(svg: Str) -> List<List<Int>> {
+  drawn_rows(shapes_of(svg)).flat_map(row => row.columns.map(column => {
+    row.shapes
+      .filter(shape => shape.class.starts_with("band") and shape.x <= column.x < shape.right)
+      .map(band => row.lines.find_where(line => line.y == band.y + 4) else -1)
+      .sorted()
+  }))
+}
+
+test "under each note, there's one band on each string that rings, and no other" (seed: u32) {
+  score = score_of(any_piece(seed).text())
+  var ringing = List.filled(score.steps.size, List<Int>())
+  for at, step in score.steps {
+    :play(grip) = step else continue
+    for during in at..score.ring_ends[at] { ringing[during].push(grip.string) }
+  }
+
+  expect strings_banded(render(score)) == ringing.map(strings => strings.sorted())
 }
