@@ -40,6 +40,15 @@ test "an awkward shift is marked" {
   expect elements(svg, "bracket stay").size == 1 and elements(svg, "bracket awkward").size == 1
 }
 
+// Today's weights always move the hand at a pressed note, but no rule may depend on them.
+test "a new position gets a new bracket, even if the hand moved at an open string" {
+  score = score_of(one_string + "C#4 C4 A4")
+  staff = Staff { row: Row { first: 0, end: 3 }, top: 0, bottom: 0, edges: [0, 50, 100, 150] }
+  var parts = List<Html>()
+  draw_hand(edit parts, score, staff, [:stay, :easy, :stay])
+  expect parts.size == 2
+}
+
 test "a title can't add markup" {
   expect render(score_of(one_string + "title: <b> & co\nC4")).contains("&lt;b&gt; &amp; co")
 }
