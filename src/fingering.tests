@@ -1,6 +1,7 @@
 import random
 import ./instrument { String, fret_semitones }
 import ./melody { ticks_per_beat }
+import ./pieces { Course, Piece, Written }
 import ./pitch { Note }
 import ./samples { banjo, events_of, string }
 
@@ -71,26 +72,21 @@ type SmallStrings = List<(SmallPitch, SmallNut)> where 1 <= it.size <= 3
 type SmallMelody = List<SmallPitch?> where it.size <= 7
 const small_fret_count = 7
 
-// Tries every string, fret and hand position for every note, and returns the fewest awkward shifts.
-// `held_at` is the hand's position if the previous note was a pressed one.
-fn fewest_awkward(melody: [SmallPitch?], strings: SmallStrings, reach: Int, held_at: Int?) -> Int {
-  if melody.is_empty() { return 0 }
-  pitch = melody[0] else return fewest_awkward(melody[1..], strings, reach, none)
-  var counts = List<Int>()
-  if strings.any(((open, _)) => open == pitch) {
-    counts.push(fewest_awkward(melody[1..], strings, reach, none))
+fn fewest_awkward(melody: SmallMelody, strings: SmallStrings, reach: SmallReach) -> Int {
+  piece = Piece {
+    strings: strings.map(((open, nut)) => Course { open, nut }),
+    frets: small_fret_count,
+    steps: [1],
+    reach,
+    melody: melody.map(pitch => Written {
+      pitch: pitch.map(each => Int(each)),
+      name: "",
+      beats: "1",
+      bar: 1,
+    }),
   }
 
-  frets = strings
-    .filter(((open, nut)) => open < pitch and nut + pitch - open <= small_fret_count)
-    .map(((open, nut)) => nut + pitch - open)
-  for position in 1..=small_fret_count {
-    if not frets.any(fret => position <= fret < position + reach) { continue }
-    shifts = if held_at is none or held_at == position { 0 } else { 1 }
-    counts.push(shifts + fewest_awkward(melody[1..], strings, reach, position))
-  }
-
-  counts.min() else fewest_awkward(melody[1..], strings, reach, none)
+  piece.fewest_awkward_shifts()
 }
 
 fn awkward_shifts_chosen(melody: SmallMelody, strings: SmallStrings, reach: SmallReach) -> Int {
@@ -120,8 +116,7 @@ test "no fingering has fewer awkward shifts" (
   strings: SmallStrings,
   reach: SmallReach,
 ) {
-  expect awkward_shifts_chosen(melody, strings, reach)
-    == fewest_awkward(melody, strings, reach, none)
+  expect awkward_shifts_chosen(melody, strings, reach) == fewest_awkward(melody, strings, reach)
 }
 
 // Generated melodies are mostly too short or too easy to need a shift.
@@ -131,7 +126,7 @@ test "nor on melodies that leap about" {
     strings: SmallStrings = [(60, 0), (rng.between(60, 66), rng.below(3))]
     melody = List<SmallPitch?>.filled_by(7, _ => rng.between(60, 70))
     reach = rng.between(1, 4)
-    fewest = fewest_awkward(melody, strings, reach, none)
+    fewest = fewest_awkward(melody, strings, reach)
     expect awkward_shifts_chosen(melody, strings, reach) == fewest
     if fewest > 0 { shifting += 1 }
   }

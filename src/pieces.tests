@@ -44,6 +44,26 @@ pub fn Piece.frets_for(self, pitch: Int?) -> List<Int> {
   found
 }
 
+// Tries every string, fret and hand position for every note, so it's only for short melodies.
+pub fn Piece.fewest_awkward_shifts(self) -> Int {
+  @fewest_after(none, @melody.map(written => @frets_for(written.pitch)))
+}
+
+// `notes` has the frets of each note that's left. `held_at` is the hand's position if the previous
+// note was a pressed one.
+fn Piece.fewest_after(self, held_at: Int?, notes: [List<Int>]) -> Int {
+  frets = notes.first() else return 0
+  var counts = List<Int>()
+  if frets.has(0) { counts.push(@fewest_after(none, notes[1..])) }
+  for position in 1..=@frets {
+    if not frets.any(fret => position <= fret < position + @reach) { continue }
+    shifts = if held_at is none or held_at == position { 0 } else { 1 }
+    counts.push(shifts + @fewest_after(position, notes[1..]))
+  }
+
+  counts.min() else @fewest_after(none, notes[1..])
+}
+
 // The tune's file. Bar n is on line n + 4.
 pub fn Piece.text(self) -> Text {
   tuning = @strings.reversed().map(string => "{name_of(string.open)}@{string.nut}").join(" ")

@@ -1,4 +1,4 @@
-import ./pieces { any_piece }
+import ./pieces { any_piece, random_piece }
 import ./player { Action, Mark, Press, Reading, expect_faithful }
 import ./samples { note, open_g_banjo, score_of }
 
@@ -107,6 +107,22 @@ test "every row can be played as it's printed, on any instrument and with any re
   piece = any_piece(seed)
   score = score_of(piece.text())
   expect_faithful(read_page(render(score)), piece, score)
+}
+
+test "the printed count and ! marks are the fewest that brute force finds, on any neck" {
+  var shifting = 0, shifting_on_wide_frets = 0
+  for seed in 0..600 {
+    piece = random_piece(seed, max_strings: 3, max_frets: 14, max_notes: 7)
+    fewest = piece.fewest_awkward_shifts()
+    reading = read_page(render(score_of(piece.text())))
+    expect reading.marks.count(mark => mark.is_awkward) == fewest
+    expect reading.sentences[1].ends_with(", {fewest} awkward.")
+    if fewest > 0 { shifting += 1 }
+    if fewest > 0 and piece.steps.any(step => step > 1) { shifting_on_wide_frets += 1 }
+  }
+
+  // The comparison would show little if these pieces seldom needed a shift.
+  expect shifting > 150 and shifting_on_wide_frets > 60
 }
 
 test "awkward shifts past fret 99 don't run together" {
