@@ -40,15 +40,23 @@ fn read_score(options: Options) -> Score {
   Score(tune.parse(text)) catch Mistake(mistake) { fail bad_input(mistake.message()) }
 }
 
-fn refuse_same_file(output: Path?, other: Path?, message: Str) {
-  if output is some(first) and other is some(second) and io.is_same_file(first, second) {
-    fail bad_input(message)
-  }
+// `stdin_file` is the file that standard input comes from, as in `pluck - < tune.txt`.
+fn is_the_tune(output: cli.File?, options: Options, stdin_file: system.Stat?) -> Bool {
+  file = output else return false
+  if options.tune.path() is some(path) { return io.is_same_file(file.path(), path) }
+  input = stdin_file else return false
+  io.stat(file.path()) is some(existing) and existing.is_same_file(input)
 }
 
-fn write_outputs(options: Options, score: Score) {
-  refuse_same_file(options.wav?.path(), options.tune.path(), "--wav would overwrite the tune")
-  refuse_same_file(options.svg?.path(), options.tune.path(), "--svg would overwrite the tune")
+fn write_outputs(options: Options, score: Score, stdin_file: system.Stat?) {
+  if is_the_tune(options.wav, options, stdin_file) {
+    fail bad_input("--wav would overwrite the tune")
+  }
+
+  if is_the_tune(options.svg, options, stdin_file) {
+    fail bad_input("--svg would overwrite the tune")
+  }
+
   if options.wav is some(file) {
     performance = Performance(score, options.speed) catch _ {
       fail bad_input("the sound would last over 13 hours, which is too long for a WAV file")
@@ -57,16 +65,23 @@ fn write_outputs(options: Options, score: Score) {
     io.save_with(file.path(), add => wav.write(performance, add))
   }
 
-  // This comes after the sound is saved, since only files that exist can be compared.
-  refuse_same_file(options.svg?.path(), options.wav?.path(), "--svg would overwrite the sound")
-  if options.svg is some(file) { io.save(file.path(), tab_svg.render(score)) }
+  if options.svg is some(file) {
+    // This comes after the sound is saved, since only files that exist can be compared.
+    if options.wav is some(sound) and io.is_same_file(file.path(), sound.path()) {
+      fail bad_input("--svg would overwrite the sound")
+    }
+
+    io.save(file.path(), tab_svg.render(score))
+  }
 
   io.with_stdout(add => add(tab_text.render(score)))
 }
 
 fn run(options: Options) -> Outcome {
+  // This has to come first, since standard input can't be identified once it has been read.
+  stdin_file = if Stdin.stat_file() is :ok(stat) { some(stat) } else { none }
   score = read_score(options)
-  write_outputs(options, score) catch io.Error(e) {
+  write_outputs(options, score, stdin_file) catch io.Error(e) {
     fail Failure { outcome: :output_lost, message: "{e}" }
   }
 

@@ -28,6 +28,22 @@ printf 'strings: G3\nfrets: 12\nreach: 4\nF#3 G3\n' > low.txt
 expect_exit 1 "$PROGRAM" low.txt
 expect_text err "F#3 in bar 1 (line 4) can't be played"
 
+# The tune is never overwritten, even when it comes by way of standard input or a link.
+cp low.txt kept.txt
+ln -s low.txt link.txt
+for option in --svg --wav; do
+  expect_exit 2 "$PROGRAM" - "$option" low.txt < low.txt
+  expect_text err "$option would overwrite the tune"
+  expect_exit 2 "$PROGRAM" link.txt "$option" low.txt
+  expect_exit 2 "$PROGRAM" low.txt "$option" link.txt
+  cmp low.txt kept.txt
+
+  # Any other file is written, and then replaced.
+  expect_exit 1 "$PROGRAM" - "$option" "other$option" < low.txt
+  expect_exit 1 "$PROGRAM" - "$option" "other$option" < low.txt
+  test -s "other$option"
+done
+
 expect_exit 2 "$PROGRAM" missing
 expect_text err 'no such file or folder'
 
