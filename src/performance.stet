@@ -26,12 +26,70 @@ const tail_fade = sample_rate
 
 const block_size = 8192
 
+// Whether `sample` is the nearest one to the moment when the first `count` events have ended.
+pub spec fn is_on_time(sample: Int, tune: Tune, speed: Int, count: Int) -> Bool {
+  if not 0 <= count <= tune.events.size { return false }
+  ticks = tune.events[..count].sum(event => event.length)
+  ticks_in_100_minutes = ticks_per_beat * tune.tempo * speed
+  samples_in_100_minutes = 100 * 60 * sample_rate
+  2 * (sample * ticks_in_100_minutes - ticks * samples_in_100_minutes).abs() <= ticks_in_100_minutes
+}
+
+// The steps before `end` that pluck a string.
+pub spec fn plucks(score: Score, end: Int) -> [Int] {
+  range_list(0, end).filter(at => score.steps.get(at) is some(:play(_)))
+}
+
+// Whether the voice has the written pitch of step `at`, on its string, for as long as it rings.
+pub spec fn is_voice_of(voice: Voice, score: Score, speed: Int, at: Int) -> Bool {
+  some(:play(grip)) = score.steps.get(at) else return false
+  stop = score.ring_ends[at]
+  score.tune.events[at].note is some(note)
+    and voice.pitch == note.pitch
+    and voice.string == grip.string
+    and is_on_time(voice.start, score.tune, speed, at)
+    and (stop == score.steps.size or is_on_time(voice.end, score.tune, speed, stop))
+}
+
 pub fn Performance.new(score: Score, speed: Speed) -> Performance {
+  // Each plucked note has one voice, and there are no others.
+  claim if succeeds {
+    played = plucks(score, score.steps.size)
+    result.voices.size == played.size
+      and every index, voice in result.voices { is_voice_of(voice, score, speed, played[index]) }
+  }
+
+  // A string never sounds two notes in the same sample.
+  claim if succeeds {
+    every index, later in result.voices {
+      every earlier in result.voices[..index] {
+        earlier.start <= later.start
+          and (earlier.string != later.string or earlier.end <= later.start)
+      }
+    }
+  }
+
   times = start_samples(score.tune, speed)
   last_beat_ends = times[score.steps.size]
   var voices = List<Voice>()
   for at, step in score.steps {
+    invariant voices.size == plucks(score, at).size
+    invariant every index, source in plucks(score, at) {
+      0 <= source < at
+        and is_voice_of(voices[index], score, speed, source)
+        and voices[index].start == times[source]
+        and (score.ring_ends[source] == score.steps.size
+          or voices[index].end == times[score.ring_ends[source]])
+    }
+
     :play(grip) = step else continue
+    prove every index, earlier in voices {
+      earlier.start <= times[at] and (earlier.string != grip.string or earlier.end <= times[at])
+    } by {
+      spec source = plucks(score, at)[index]
+      prove if earlier.string == grip.string { score.ring_ends[source] <= at }
+    }
+
     stop = score.ring_ends[at]
     start = times[at]
     end = if stop == score.steps.size { last_beat_ends + tail_samples } else { times[stop] }
@@ -59,8 +117,23 @@ pub fn Performance.new(score: Score, speed: Speed) -> Performance {
 // The sample at which each event starts, and then the one at which the last ends. Each comes from
 // the total so far, so rounding never adds up.
 fn start_samples(tune: Tune, speed: Speed) -> List<Int> {
+  claim if succeeds { result.size == tune.events.size + 1 }
+  claim if succeeds {
+    every count, sample in result { is_on_time(sample, tune, speed, count) }
+  }
+
+  claim if succeeds {
+    every later in 0..result.size {
+      every earlier in 0..=later { result[earlier] <= result[later] }
+    }
+  }
+
   var samples: List<Int> = [0], ticks = 0
-  for event in tune.events {
+  for index, event in tune.events {
+    invariant samples.size == index + 1 and ticks == tune.events[..index].sum(each => each.length)
+    invariant every count, sample in samples { is_on_time(sample, tune, speed, count) }
+    invariant every sample in samples { sample <= samples[index] }
+
     ticks += event.length
     sample = ticks.mul_div(60 * 100 * sample_rate, ticks_per_beat * tune.tempo * speed, :half_even)
     if sample is some(at) and at <= longest_tune_samples {
