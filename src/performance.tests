@@ -1,4 +1,5 @@
 import ./listening { level_at }
+import ./pieces { random_piece }
 import ./samples { one_string, open_g_banjo, score_of }
 
 fn sound_of(text: Str) -> List<F64> {
@@ -66,4 +67,32 @@ test "a string never sounds two notes in the same sample" (words: List<Word>, sp
 test "a tune can last 13 hours, and no longer" {
   expect Performance(score_of(one_string + "tempo: 1\nC4:780"), 100).sample_count == 2_064_012_300
   expect Performance(score_of(one_string + "tempo: 1\nC4:780 r:1/64"), 100) fails TooLong {}
+}
+
+test "the blocks add up to each voice played once, from its start to its end" {
+  piece = random_piece(each(0..6), max_strings: 4, max_frets: 12, max_notes: 12)
+  performance = Performance(score_of(piece.text() + "r:1"), 700)
+  var whole = List.filled(performance.sample_count, 0.0), mixed = List<F64>()
+  for voice in performance.voices { voice.add_to(edit whole, 0) }
+  performance.each_block(block => mixed.extend(block))
+
+  expect mixed.size == whole.size > 2 * block_size
+  expect mixed.any(sample => sample.abs() > 0.1)
+  for at, sample in mixed { expect sample.is_near(whole[at], 0.0001) }
+}
+
+test "strings that still ring at the end get three more seconds, and others don't" {
+  performance = Performance(score_of(quick_banjo + "E3 D3 G3"), 100)
+  expect performance.voices.map(voice => voice.end) == [11_025, 165_375, 165_375]
+  expect performance.sample_count == 3 * 11_025 + 3 * 44_100
+}
+
+test "the first note of each bar is plucked harder" {
+  voices = Performance(score_of(quick_banjo + "G3 A3 | B3 C4 D4 | r G4"), 100).voices
+  expect voices.map(voice => voice.strength) == [1.0, 0.8, 1.0, 0.8, 0.8, 0.8]
+}
+
+test "only a pressed note is damped by a finger, on a short string too" {
+  voices = Performance(score_of("strings: G4@5\nfrets: 12\nreach: 4\nG4 A4"), 100).voices
+  expect voices.map(voice => voice.semitones_up) == [0, 2]
 }

@@ -45,3 +45,9 @@ test "what isn't a note is refused" {
 
 expect parse_note("bb3") == Note { pitch: 58, name: "Bb3" }
 expect frequency(69) == 440.0 and frequency(60).is_near(261.6256, 0.0001)
+
+test "each pitch is an equal-tempered semitone above the one before" {
+  for pitch in 13..=131 {
+    expect (frequency(pitch) / frequency(pitch - 1)).is_near(1.059_463_094, 0.000_000_001)
+  }
+}

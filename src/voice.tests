@@ -19,6 +19,17 @@ test "a note is in tune to within five cents" {
   expect level > 100.0 * level_at(samples, hertz / 2.0)
 }
 
+test "every pitch sounds as itself, and not a semitone or an octave away" {
+  pitch = each(12..=131)
+  hertz = frequency(pitch)
+
+  // Sixty cycles are enough to tell a note from its neighbors.
+  count = (60.0 * 44_100.0 / hertz).to_int_clamped(1, 200_000)
+  samples = heard(Voice { ..plucked(pitch), end: 300_000 }, 2000, count)
+  level = level_at(samples, hertz)
+  for ratio in [0.5, 1.0 / 1.059, 1.059] { expect level > 10.0 * level_at(samples, hertz * ratio) }
+}
+
 test "a voice makes no sound before its start or from its end on, and doesn't click" {
   samples = heard(Voice { ..plucked(60), start: 100, end: 900 }, 0, 1000)
   expect samples[..=100].all(sample => sample == 0.0)
