@@ -19,9 +19,19 @@ pub fn expect_faithful(reading: Reading, piece: Piece, score: Score) {
   expect reading.marks.map(mark => (mark.name, mark.beats, mark.bar))
     == piece.melody.map(written => (written.name, written.beats, written.bar))
   expect reading.marks.map(mark => mark.action) == actions_of(score)
+  expect reading.sentences.has(heading_of(piece))
   expect_playable(reading.marks, piece)
   expect_shifts_shown(reading)
   expect reading.sentences.filter(line => line.starts_with("? ")) == complaints_about(piece)
+}
+
+fn heading_of(piece: Piece) -> Text {
+  tuning = piece.strings.reversed().map(string => {
+    name_of(string.open) + if string.nut > 0 { "@{string.nut}" } else { "" }
+  })
+
+  reach = piece.reach.with_noun("fret", "frets")
+  "Tuned {tuning.join(" ")}, for a reach of {reach}, at 100 beats a minute."
 }
 
 fn actions_of(score: Score) -> List<Action> {

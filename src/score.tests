@@ -26,3 +26,7 @@ test "the reason for a missing note allows for a short string" {
     "C5 in bar 1 (line 5) can't be played: it's above the highest fret",
   ]
 }
+
+test "the summary has the tune's own tempo" {
+  expect score_of(one_string + "tempo: 72\nC4").summary()[0].ends_with("at 72 beats a minute.")
+}

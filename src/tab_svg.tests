@@ -64,8 +64,8 @@ fn shape_of(element: Str) -> Shape? {
     return Shape { class, x: try x, right: try right, y: try y, text: "" }
   }
 
-  x = try (attribute(element, "x") else attribute(element, "x1"))
-  y = try (attribute(element, "y") else attribute(element, "y1"))
+  x = try (attribute(element, "x") else attribute(element, "x1") else attribute(element, "cx"))
+  y = try (attribute(element, "y") else attribute(element, "y1") else attribute(element, "cy"))
   right = attribute(element, "x2") else (x + (attribute(element, "width") else 0))
   Shape { class, x, right, y, text: (try content(element)).replace("&#39;", "'") }
 }
@@ -113,6 +113,11 @@ fn Drawn.action_at(self, x: Int) -> Action {
   [fret] = frets else panic("a note has one fret")
   if fret.text == "?" and finger == "" { return :missing }
   string = @lines.find_where(line => line.y == fret.y - 5) else panic("a fret is on a string")
+
+  // A fret's number is white, so it can't be seen without its dot, which has the finger's color.
+  dots = @shapes.filter(shape => shape.x == x and shape.class.starts_with("dot"))
+  expect dots.map(dot => (dot.y, dot.class))
+    == [(@lines[string].y, "dot finger{finger.to_int() else 0}")]
   if fret.text == "0" and finger == "" { return :open(string) }
   :press(Press {
     string,
@@ -122,8 +127,15 @@ fn Drawn.action_at(self, x: Int) -> Action {
   })
 }
 
+fn expect_on_paper(svg: Str, shapes: [Shape]) {
+  width = attribute(svg, "width") else panic("a picture has a width")
+  height = attribute(svg, "height") else panic("a picture has a height")
+  expect shapes.all(shape => 0 < shape.x <= shape.right < width and 0 < shape.y < height)
+}
+
 fn read_picture(svg: Str) -> Reading {
   shapes = shapes_of(svg)
+  expect_on_paper(svg, shapes)
   var reading = Reading { labels: [], marks: [], sentences: shapes.map(shape => shape.text) }
   for row in drawn_rows(shapes) {
     reading.labels.push(row.lines.map(line => {
@@ -152,23 +164,25 @@ test "every row can be played as it's drawn, on any instrument and with any reac
   expect_faithful(read_picture(render(score)), piece, score)
 }
 
-// For each note or rest, the strings that have a band running through it.
-fn strings_banded(svg: Str) -> List<List<Int>> {
+// For each note or rest, the string and the class of each band that runs through it.
+fn bands_drawn(svg: Str) -> List<List<(Int, Text)>> {
   drawn_rows(shapes_of(svg)).flat_map(row => row.columns.map(column => {
     row.shapes
       .filter(shape => shape.class.starts_with("band") and shape.x <= column.x < shape.right)
-      .map(band => row.lines.find_where(line => line.y == band.y + 4) else -1)
+      .map(band => (row.lines.find_where(line => line.y == band.y + 4) else -1, band.class))
       .sorted()
   }))
 }
 
 test "under each note, there's one band on each string that rings, and no other" (seed: u32) {
   score = score_of(any_piece(seed).text())
-  var ringing = List.filled(score.steps.size, List<Int>())
+  var ringing = List.filled(score.steps.size, List<(Int, Text)>())
   for at, step in score.steps {
     :play(grip) = step else continue
-    for during in at..score.ring_ends[at] { ringing[during].push(grip.string) }
+    for during in at..score.ring_ends[at] {
+      ringing[during].push((grip.string, "band finger{grip.finger}"))
+    }
   }
 
-  expect strings_banded(render(score)) == ringing.map(strings => strings.sorted())
+  expect bands_drawn(render(score)) == ringing.map(bands => bands.sorted())
 }
