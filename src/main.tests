@@ -39,6 +39,18 @@ test "an unplayable note is named, and the rest of the tune is printed" with sce
   })
 }
 
+test "every unplayable note is named on standard error, even if none can be played" with scenarios {
+  with_tool(() => {
+    result = run_command("- --wav a.wav --speed 1000", input: open_g_banjo + "C3 |\nD6 C3")
+    expect result.exit_code == 1 and read_file_bytes("a.wav") is not none
+    expect result.stderr.lines() == [
+      "pluck: C3 in bar 1 (line 4) can't be played: it's below the lowest string",
+      "pluck: D6 in bar 2 (line 5) can't be played: it's above the highest fret",
+      "pluck: C3 in bar 2 (line 5) can't be played: it's below the lowest string",
+    ]
+  })
+}
+
 test "a tune that can all be played exits with 0" with scenarios {
   with_tool(() => {
     result = run_command("-", input: open_g_banjo + "G4 A4")

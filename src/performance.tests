@@ -96,3 +96,8 @@ test "only a pressed note is damped by a finger, on a short string too" {
   voices = Performance(score_of("strings: G4@5\nfrets: 12\nreach: 4\nG4 A4"), 100).voices
   expect voices.map(voice => voice.semitones_up) == [0, 2]
 }
+
+test "a pick damps a string in 5 ms and a finger in 50, but in no more than a third of the note" {
+  voices = Performance(score_of(quick_banjo + "D3 D3 r D3:1/5 r"), 100).voices
+  expect voices.map(voice => voice.fade) == [220, 2205, 735]
+}

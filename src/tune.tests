@@ -47,12 +47,33 @@ test "a bad value is refused" {
     "frets: 0",
     "frets: 120",
     "steps: 2 0",
+    "steps: 13",
     "steps:",
     "reach: 0",
     "tempo: 0",
     "title: \u{1b}[2J",
   )
   expect parse(line) fails :bad_setting(1, _)
+}
+
+test "the largest values are accepted" {
+  tune = parse("strings: C0@119\nfrets: 119\nsteps: 12\nreach: 119\ntempo: 10000\nB9:10000")
+  expect tune.instrument.semitones.last() == 1428 and tune.reach == 119 and tune.tempo == 10_000
+}
+
+fn message_for(ending: Str) -> Text {
+  _ = parse("strings: G4@5\nreach: 4\n" + ending) catch mistake { return mistake.message() }
+  ""
+}
+
+test message_for {
+  "G4:0"         => "line 3: G4:0 needs a usual length in beats after its colon, such as 2, 1/3 or 1.5"
+  "capo: 2"      => "line 3: capo isn't one of the settings: title, strings, frets, steps, reach, tempo"
+  "frets: 0"     => "line 3: frets has to be the number of frets, from 1 to 119"
+  "reach: 5"     => "line 3: reach is set twice"
+  "G4"           => "the tune needs a line with \"frets:\" and the number of frets, from 1 to 119"
+  "frets: 4\nG4" => "the G4 string starts at fret 5, which is past the last fret"
+  "frets: 9"     => "the tune has no notes"
 }
 
 test "nothing about the instrument or the hand is guessed" {
