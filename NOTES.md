@@ -4,12 +4,13 @@
 - **What does a rest do to ringing strings?** The spec says that strings ring until they're "reused or released". A rest is taken as a release of every string, open ones too, so it's silent. To let strings ring through a pause, write a longer note.
 - **Does an unplayable note stop the run?** Here it doesn't. The note is named, keeps its time and is left silent, the files are still written, and the exit code is 1.
 - **In what unit is reach?** It's a count of frets, from the index finger's to the little finger's, both included. It's the same all along the neck, though real frets get closer together.
+- **When does the hand leave in an easy shift?** The shift counts as easy because the hand can travel during an open string or an unplayable note. But in the sound and the picture, a pressed note rings on through those, until the first note in the new position. A real hand would let go a little sooner.
 - **Are there chords?** The spec says "melody", so notes are plucked one at a time. They overlap only by ringing.
 
 ## Rules that must always hold
 1. Every string and fret that I'm told to play gives exactly the pitch that I wrote.
 2. A note that my instrument can't play is named, and never moved to another octave. A note that it can play is never left out.
-3. I'm never asked to stretch further than my reach, counting the fingers that still hold earlier notes.
+3. I'm never asked to stretch further than my reach, counting the fingers that still hold earlier notes, or to cross my fingers.
 4. A string sounds only one note at a time.
 5. A note rings until its string is plucked again or released, and no longer.
 6. No other fingering of my tune has fewer awkward shifts.
@@ -21,7 +22,8 @@
 - The first note of each bar is plucked a little harder. Bars needn't be equally long.
 - The loudest moment of every WAV file has the same level.
 - Among fingerings with equally few awkward shifts, it prefers open strings, low frets, strong fingers and few other shifts, and avoids pressing a short string.
-- The fingers spread evenly over the reach. Each can tuck back as far as the previous finger's fret, and they never cross. There are no barres, and the thumb presses nothing.
+- The fingers spread evenly over the reach. Each can tuck back as far as the previous finger's fret. There are no barres, and the thumb presses nothing.
+- Each row of tablature gives the hand's position again, so that she can start from any row.
 - Frets are numbered in order along the neck. So the first fret of a string that starts at fret 5 is 6, and a dulcimer's "6+" fret would be 7.
 - Pitches run from C0 to B9, in equal temperament with A4 at 440 Hz. A neck has at most 119 frets, which is that whole range.
 - A length is at most 10,000 beats, and has to be a whole number of 20,160ths of a beat. Others, such as 0.333, are refused and not rounded.

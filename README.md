@@ -52,14 +52,23 @@ The other lines are the melody, with spaces between its words. `C4` is middle C,
 A note that the instrument doesn't have is named on standard error, marked `?` in the tablature and left silent. The exit code is then 1. It's 2 for a mistake in the tune or the command, and 3 if the output couldn't be written.
 
 ## How sure it is
-**Proved,** of the fingering chosen for any instrument and melody (src/score.stet):
-- Each chosen string and fret exists, and gives exactly the written pitch.
-- A note is left unplayed only if no string and fret has its pitch, and there are as many messages as such notes.
-- Each pressed note is within the reach of the hand's position. Pressed notes that ring together use different fingers, and span no more than the reach.
+**Proved,** for any instrument, reach and melody, once the tune has been read. Most of the claims are in src/score.stet.
+- Each chosen string and fret exists, and gives exactly the written pitch. Each fret is as far above the one before it as `steps:` says.
+- A note is left unplayed only if no string and fret has its pitch. Each such note gets one message, in order, which begins with its name, bar and line. No other note gets one.
+- Each pressed note is within the reach of the hand's position. Pressed notes that ring together are held from one position, by different fingers that don't cross, and span no more than the reach.
 - Two notes that ring together are never on the same string.
-- A note rings until the first later step that stops it. Which steps do (NOTES.md) is only tested.
+- A note rings until the first later note or rest that stops it by the rules in NOTES.md, and no longer. So nothing rings into a rest, and an open string is never cut off by another string.
+- No other choice of strings, frets, fingers and positions within the reach has fewer awkward shifts (src/proofs/fewest_shifts.stet). The summary gives their true number.
+- The sound is planned as one voice for each played note, with its written pitch and its string. A voice starts at the sample nearest to its note's time, and if a later note or rest stops it, ends at the sample nearest to that one's. Two voices on one string never overlap (src/performance.stet).
+
+The proofs stop there, before anything is laid out on a page or turned into samples. They cover the runs that give an answer, so they don't show that a good tune is accepted, or that the program never crashes.
 
 **Only tested:**
-- That no fingering has fewer awkward shifts, against a brute-force search on small instruments.
-- Reading the tune, including note names and the pitch of each fret.
-- That the text, the picture and the sound show the chosen fingering. The tests read the frets back, and measure the sound's pitch, timing and damping.
+- Reading the tune: its settings, lengths, bars and lines, and every spelling of every note.
+- That the text and the picture show the chosen fingering. On random instruments, reaches and melodies, the tests read back each note's name, length, bar, string, fret, finger, hand position and `!`, and the picture's bands of ringing. They check these against the fingering, and against a separate model of the instrument. On short melodies, they also compare the printed count and `!` marks with a brute-force search.
+- The reason that a message gives, and that each message reaches the page and standard error.
+- Which fingering is chosen among those with equally few awkward shifts, on a few examples.
+- The samples: that each voice is in tune and silent outside its time, how it's damped, the three seconds at the end, the mix and the WAV file. Only a sound of over 13 hours is refused.
+- The exit codes, and that an output doesn't replace the tune.
+
+**Checked as it runs:** any index or sum that the compiler can't show to be safe, and that no sample is clipped. If one of those failed, the program would stop with exit code 101.
