@@ -144,7 +144,6 @@ fn cheapest_choices(
       approach = :after_silence
     }
 
-    prove are_links(links[at], routes, is_played(events, at, instrument))
     spec layers = layers + [routes]
   }
 

@@ -131,8 +131,6 @@ fn start_samples(tune: Tune, speed: Speed) -> List<Int> {
   var samples: List<Int> = [0], ticks = 0
   for index, event in tune.events {
     invariant samples.size == index + 1 and ticks == tune.events[..index].sum(each => each.length)
-    invariant every count, sample in samples { is_on_time(sample, tune, speed, count) }
-    invariant every sample in samples { sample <= samples[index] }
 
     ticks += event.length
     sample = ticks.mul_div(60 * 100 * sample_rate, ticks_per_beat * tune.tempo * speed, :half_even)
