@@ -30,3 +30,10 @@ test "the reason for a missing note allows for a short string" {
 test "the summary has the tune's own tempo" {
   expect score_of(one_string + "tempo: 72\nC4").summary()[0].ends_with("at 72 beats a minute.")
 }
+
+test "a finger lets go in time for the hand to travel in an easy shift" {
+  // E3 is only at fret 2, and C6 only at fret 22. G3 is an open string, and C3 can't be played.
+  score = score_of(open_g_banjo + "E3 {each("G3", "C3")} C6")
+  expect score.shifts() == [:stay, :stay, :easy]
+  expect score.ring_ends[0] == 1
+}
