@@ -31,6 +31,13 @@ pub type Score {
       held.fret > 0 or held.string == next.string
     }
   }
+  // She never has to hold a fret until the moment that her hand is needed somewhere else, unless
+  // that shift is marked as awkward.
+  claim every at, end in @ring_ends {
+    if end < @steps.size and @steps[at] is :play(held) and @steps[end] is :play(next) {
+      held.fret == 0 or held.position == next.position or is_awkward(@steps, end)
+    }
+  }
   // Notes that sound at once are on different strings, and one hand can hold them, in one
   // position and without crossing its fingers.
   claim every at in 0..@steps.size {
