@@ -4,7 +4,7 @@
 - **What does a rest do to ringing strings?** The spec says that strings ring until they're "reused or released". A rest is taken as a release of every string, open ones too, so it's silent. To let strings ring through a pause, write a longer note.
 - **Does an unplayable note stop the run?** Here it doesn't. The note is named, keeps its time and is left silent, the files are still written, and the exit code is 1.
 - **In what unit is reach?** It's a count of frets, from the index finger's to the little finger's, both included. It's the same all along the neck, though real frets get closer together.
-- **When does the hand leave in an easy shift?** The shift counts as easy because the hand can travel during an open string or an unplayable note. But in the sound and the picture, a pressed note rings on through those, until the first note in the new position. A real hand would let go a little sooner.
+- **How long does the hand need for an easy shift?** Any open string, rest or unplayable note counts as long enough, however short it is and however far the hand goes. The hand leaves as the last of those begins. The alternative is a least time for each fret of travel.
 - **Are there chords?** The spec says "melody", so notes are plucked one at a time. They overlap only by ringing.
 
 ## Rules that must always hold
@@ -16,7 +16,7 @@
 6. No other fingering of my tune has fewer awkward shifts.
 
 ## Other rules
-- An open string rings until it's plucked again or there's a rest. A pressed note also stops when its finger is needed for another note, when the hand shifts, or when a note a semitone away is played, since a player would lift that finger.
+- An open string rings until it's plucked again or there's a rest. A pressed note also stops when its finger is needed for another note, when the hand leaves for another position, or when a note a semitone away is played, since a player would lift that finger.
 - Other strings ring on through an unplayable note.
 - Strings that still ring after the last note get three more seconds of sound.
 - The first note of each bar is plucked a little harder. Bars needn't be equally long.

@@ -33,7 +33,8 @@ test "an open string rings under later notes, until it's reused" {
 }
 
 test "a pressed note rings until the hand leaves" {
-  samples = sound_of(quick_banjo + "E3 B3 C6 r")
+  // The hand travels to C6 during the second B3.
+  samples = sound_of(quick_banjo + "E3 B3 B3 C6 r")
   expect level_in_beat(samples, 1, 164.81) > 0.1
   expect level_in_beat(samples, 2, 164.81) < 0.002
 }

@@ -2,9 +2,17 @@
 import ./fingering { Step }
 import ./hand { Grip }
 
-// Whether the note that `held` played can go on ringing through a later step, in the words of
+// Whether the hand spends step `at` on its way from `position` to the next note.
+pub spec fn is_traveling(steps: [Step], at: Int, position: Int) -> Bool {
+  if steps.get(at) is some(:play(now)) and now.fret > 0 { return false }
+  0 <= at < steps.size - 1 and steps[at + 1] is :play(next) and next.position != position
+}
+
+// Whether the note that `held` played can go on ringing through step `at`, in the words of
 // NOTES.md. This is what `stops` is checked against, so the two mustn't share any code.
-pub spec fn rings_through(held: Grip, later: Step) -> Bool {
+pub spec fn rings_through(held: Grip, steps: [Step], at: Int) -> Bool {
+  later = steps.get(at) else return false
+  if held.fret > 0 and is_traveling(steps, at, held.position) { return false }
   :play(next) = later else return later is :unplayable
   if next.string == held.string { return false }
   if held.fret == 0 { return true }
@@ -15,17 +23,19 @@ pub spec fn rings_through(held: Grip, later: Step) -> Bool {
 }
 
 // Whether a later step ends the note that `held` played. A pressed note is released when its finger
-// is needed elsewhere, when the hand moves, or when it would clash with a note a semitone away. A
-// rest releases every string.
-fn stops(held: Grip, later: Step) -> Bool {
+// is needed elsewhere, when the hand leaves, or when it would clash with a note a semitone away. A
+// rest releases every string. If `later` presses nothing, the hand sets off for `following` then.
+fn stops(held: Grip, later: Step, following: Step?) -> Bool {
+  is_before_shift = following is some(:play(grip)) and grip.position != held.position
   match later {
     :play(next) => {
       clashes = (next.pitch - held.pitch).abs() == 1
-      is_released = next.finger == held.finger or next.position != held.position or clashes
+      leaves = next.position != held.position or (next.is_open() and is_before_shift)
+      is_released = next.finger == held.finger or leaves or clashes
       next.string == held.string or (not held.is_open() and is_released)
     }
     :rest => true
-    :unplayable => false
+    :unplayable => not held.is_open() and is_before_shift
   }
 }
 
@@ -33,8 +43,8 @@ fn stops(held: Grip, later: Step) -> Bool {
 pub spec fn rings_until(steps: [Step], at: Int, end: Int) -> Bool {
   if not 0 <= at < end <= steps.size { return false }
   :play(held) = steps[at] else return end == at + 1
-  (end == steps.size or not rings_through(held, steps[end]))
-    and every between in at + 1..end { rings_through(held, steps[between]) }
+  (end == steps.size or not rings_through(held, steps, end))
+    and every between in at + 1..end { rings_through(held, steps, between) }
 }
 
 // Returns the step that stops this one's note, or `steps.size` if it rings to the end of the tune.
@@ -45,7 +55,7 @@ pub fn ring_end(steps: [Step], at: Size) -> Size {
 
   :play(held) = steps[at] else return at + 1
   for later in at + 1..steps.size {
-    if stops(held, steps[later]) { return later }
+    if stops(held, steps[later], steps.get(later + 1)) { return later }
   }
 
   steps.size

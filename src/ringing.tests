@@ -14,7 +14,14 @@ test "a pressed note rings while other fingers play other strings" {
 
 test "a pressed note ends when its finger is needed, or the hand moves" {
   expect ring_end([play(0, 2, 2), play(1, 0, 0), play(2, 2, 2)], 0) == 2
-  expect ring_end([play(0, 2, 2), play(1, 0, 0), play(2, 2, 1, position: 2)], 0) == 2
+  expect ring_end([play(0, 2, 2), play(1, 0, 0), play(2, 2, 1, position: 2)], 0) == 1
+  expect ring_end([play(0, 2, 2), play(1, 3, 3), play(2, 2, 1, position: 2)], 0) == 2
+}
+
+test "every finger lets go at the last open string or unplayable note before a shift" {
+  free = each(play(2, 0, 0), Step.unplayable)
+  steps = [play(0, 2, 2), play(1, 3, 3), free, free, play(3, 7, 1, position: 7)]
+  expect ring_end(steps, each(0, 1)) == 3
 }
 
 test "a finger lifts from a note that would clash, but an open string can't" {
