@@ -104,6 +104,13 @@ test "the tune is never overwritten" with scenarios {
   })
 }
 
+test "nor is a tune that comes through a pipe" with scenarios {
+  with_tool(() => {
+    result = run_command("- --svg tune.txt", input: short_tune)
+    expect result.exit_code == 2 and read_file("tune.txt") == short_tune
+  })
+}
+
 test "a file that can't be saved exits with 3" with scenarios {
   with_tool(() => {
     result = run_command("tune.txt --wav missing/a.wav --speed 1000")

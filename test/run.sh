@@ -34,6 +34,8 @@ ln -s low.txt link.txt
 for option in --svg --wav; do
   expect_exit 2 "$PROGRAM" - "$option" low.txt < low.txt
   expect_text err "$option would overwrite the tune"
+  expect_exit 2 "$PROGRAM" - "$option" low.txt <> low.txt
+  cat low.txt | expect_exit 2 "$PROGRAM" - "$option" low.txt
   expect_exit 2 "$PROGRAM" link.txt "$option" low.txt
   expect_exit 2 "$PROGRAM" low.txt "$option" link.txt
   cmp low.txt kept.txt
