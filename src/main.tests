@@ -1,5 +1,5 @@
 // These tests run the real main on a simulated machine.
-import server/scenarios { CommandResult, read_file, read_file_bytes, run_command }
+import server/scenarios { CommandResult, read_file, read_file_bytes, run_command, write_file }
 import ./samples { open_g_banjo }
 
 const short_tune = "title: Test\n" + open_g_banjo + "E3:1/2 D5 G3 r | C3:2 G4:1 A3 |\n"
@@ -108,6 +108,41 @@ test "nor is a tune that comes through a pipe" with scenarios {
   with_tool(() => {
     result = run_command("- --svg tune.txt", input: short_tune)
     expect result.exit_code == 2 and read_file("tune.txt") == short_tune
+  })
+}
+
+// It may be another tune, or one of several files that she joins or edits on their way to the pipe.
+test "no output replaces a tune or a part of one, wherever the input came from" with scenarios {
+  with_tool(() => {
+    option = each("--svg", "--wav")
+    space = each("", "\u{FEFF}", "\u{FEFF}\r\n\t ", "\n".repeat(65_534))
+    parts: List<Text> = [
+      short_tune,
+      open_g_banjo,
+      "Reach : 4",
+      "#Verse",
+      "# Verse",
+      "f♯4:1/2 G4",
+      "R:2",
+      "| G4",
+      "G4",
+    ]
+    for part in parts {
+      write_file("mine", space + part)
+      result = run_command("- {option} mine --speed 1000", input: open_g_banjo + "G3 r")
+      expect result.exit_code == 2 and read_file("mine") == space + part
+    }
+  })
+}
+
+test "any other file is replaced, such as an earlier picture or sound" with scenarios {
+  with_tool(() => {
+    write_file("out", each("", "\n", "old", "<?xml version='1.0'?>"))
+    for (option, start) in [("svg", "<svg"), ("wav", "RIFF"), ("wav", "RIFF"), ("svg", "<svg")] {
+      result = run_command("- --{option} out --speed 1000", input: open_g_banjo + "G3 r")
+      expect result.exit_code == 0
+      expect read_file_bytes("out") is some(saved) and saved.starts_with(start)
+    }
   })
 }
 
