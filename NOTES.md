@@ -29,4 +29,5 @@
 - A length is at most 10,000 beats, and has to be a whole number of 20,160ths of a beat. Others, such as 0.333, are refused and not rounded.
 - A setting applies to the whole tune wherever it's written, and can be given only once.
 - A tune with no notes is refused. So is a WAV file for a tune of over 13 hours, which is about all that the format holds.
-- An output never replaces the tune, even one that comes by `- < tune.txt`. One that comes through a pipe or by `<>` can't be traced to its file. If `--svg` and `--wav` name the same file, it gets the sound, and the picture is refused.
+- `--svg` and `--wav` never replace a tune or a part of one, which is any file that begins with a comment, a setting, a note, a rest or a bar line. Where the shell sends standard output isn't checked.
+- If `--svg` and `--wav` name the same file, it gets the sound, and the picture is refused.

@@ -69,6 +69,6 @@ The proofs stop there, before anything is laid out on a page or turned into samp
 - The reason that a message gives, and that each message reaches the page and standard error.
 - Which fingering is chosen among those with equally few awkward shifts, on a few examples.
 - The samples: that each voice is in tune and silent outside its time, how it's damped, the three seconds at the end, the mix and the WAV file. Only a sound of over 13 hours is refused.
-- The exit codes, and that an output doesn't replace the tune.
+- The exit codes, and that `--svg` and `--wav` don't replace a tune.
 
 **Checked as it runs:** any index or sum that the compiler can't show to be safe, and that no sample is clipped. If one of those failed, the program would stop with exit code 101.

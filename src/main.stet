@@ -40,23 +40,34 @@ fn read_score(options: Options) -> Score {
   Score(tune.parse(text)) catch Mistake(mistake) { fail bad_input(mistake.message()) }
 }
 
-// `stdin_file` is the file that standard input comes from, as in `pluck - < tune.txt`.
-fn is_the_tune(output: cli.File?, options: Options, stdin_file: system.Stat?) -> Bool {
-  file = output else return false
-  if options.tune.path() is some(path) { return io.is_same_file(file.path(), path) }
-  input = stdin_file else return false
-  io.stat(file.path()) is some(existing) and existing.is_same_file(input)
+// Standard input can't always be traced to its files, so this goes by what a file holds. It reads
+// only the start, since an earlier run's sound may take gigabytes.
+fn holds_a_tune(path: Path) -> Bool {
+  stat = io.stat(path) else return false
+  if stat.kind != :file or stat.size == 0 { return false }
+  var start = ""
+  for chunk in io.reader(path) {
+    start = (start + chunk.utf8_lossy()).replace(tune.byte_order_mark, "").trim_start()
+    if start.size > tune.longest_name_bytes { break }
+  }
+
+  tune.can_begin_with(start)
 }
 
-fn write_outputs(options: Options, score: Score, stdin_file: system.Stat?) {
-  if is_the_tune(options.wav, options, stdin_file) {
-    fail bad_input("--wav would overwrite the tune")
+fn protect_tunes(option: Str, output: cli.File?, input: cli.FileOrDash) {
+  file = output else return
+  if input.path() is some(path) and io.is_same_file(file.path(), path) {
+    fail bad_input("{option} would overwrite the tune")
   }
 
-  if is_the_tune(options.svg, options, stdin_file) {
-    fail bad_input("--svg would overwrite the tune")
+  if holds_a_tune(file.path()) {
+    fail bad_input("{option} would overwrite the tune, or a file that begins like one")
   }
+}
 
+fn write_outputs(options: Options, score: Score) {
+  protect_tunes("--wav", options.wav, options.tune)
+  protect_tunes("--svg", options.svg, options.tune)
   if options.wav is some(file) {
     performance = Performance(score, options.speed) catch _ {
       fail bad_input("the sound would last over 13 hours, which is too long for a WAV file")
@@ -78,10 +89,8 @@ fn write_outputs(options: Options, score: Score, stdin_file: system.Stat?) {
 }
 
 fn run(options: Options) -> Outcome {
-  // This has to come first, since standard input can't be identified once it has been read.
-  stdin_file = if Stdin.stat_file() is :ok(stat) { some(stat) } else { none }
   score = read_score(options)
-  write_outputs(options, score, stdin_file) catch io.Error(e) {
+  write_outputs(options, score) catch io.Error(e) {
     fail Failure { outcome: :output_lost, message: "{e}" }
   }
 

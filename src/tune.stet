@@ -4,6 +4,9 @@ import ./instrument { Fret, Instrument, String, fret_semitones, has_steps }
 import ./melody { Event, Melody }
 import ./pitch { parse_note }
 
+pub const byte_order_mark = "\u{FEFF}"
+pub const longest_name_bytes = 32  // No setting or note has a longer name.
+
 pub type Tempo = Int where 1 <= it <= 10_000  // Beats a minute.
 
 pub data Tune {
@@ -123,9 +126,20 @@ fn cut_setting(line: Str) -> (Str, Str)? {
   (name, value.trim())
 }
 
+// Whether the text starts with a comment, a setting or a word of a melody, as a tune does, and any
+// of its lines. Only the first name counts, up to a space or a colon.
+pub fn can_begin_with(text: Str) -> Bool {
+  word = text.words().first() else return false
+  (name, _) = word.cut(':')
+  name.starts_with("#")
+    or Setting.from_name(name.lower_ascii()) is not none
+    or name is "|" | "r" | "R"
+    or parse_note(name) is not none
+}
+
 pub fn parse(text: Str) -> Tune {
   var settings = Settings {}, seen = List<Setting>(), melody = Melody.new()
-  for index, content in text.trim_prefix("\u{FEFF}").lines() {
+  for index, content in text.trim_prefix(byte_order_mark).lines() {
     line = index + 1
     if cut_setting(content) is some((name, value)) {
       setting = Setting.from_name(name.lower_ascii()) else fail Mistake.unknown_setting(line, name)

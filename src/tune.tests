@@ -1,3 +1,4 @@
+import ./pieces { any_piece }
 import ./samples { banjo, open_g_banjo }
 
 test "a tune with every part" {
@@ -29,6 +30,10 @@ test "the steps repeat along the neck, and are semitones unless they're given" {
 test "a file from Windows reads the same" {
   text = open_g_banjo + "G4 A4\n"
   expect parse("\u{FEFF}" + text.replace("\n", "\r\n")) == parse(text)
+}
+
+test "a tune is recognized from any of its lines" (seed: u32) {
+  expect any_piece(seed).text().lines().all(line => can_begin_with(line))
 }
 
 test "a mistake names its line" {
