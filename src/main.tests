@@ -161,3 +161,13 @@ test "the picture is saved, even with an unplayable note, but not over the sound
       == CommandResult { exit_code: 2, stderr: "pluck: --svg would overwrite the sound\n" }
   })
 }
+
+test "naming one file for both outputs changes nothing" with scenarios {
+  with_tool(() => {
+    write_file("old.svg", "<svg/>")
+    name = each("old.svg", "new.svg")
+    expect run_command("- --svg {name} --wav ./{name} --speed 1000", input: open_g_banjo + "G3 r")
+      == CommandResult { exit_code: 2, stderr: "pluck: --svg would overwrite the sound\n" }
+    expect read_file_bytes("old.svg")?.size == 6 and read_file_bytes("new.svg") is none
+  })
+}
