@@ -102,6 +102,10 @@ fn run(options: Options) -> Outcome {
 fn say(message: Str) { Log.line("pluck: {system.unquoted_line(message)}") }
 
 fn main() -> u8 {
+  // A command that's refused as a mistake changes no file.
+  claim if result == 2 { io.save never called and io.save_with never called }
+  claim never uses files except [files.read, io.save, io.save_with]
+
   options = cli.read<Options>("pluck") catch e { return cli.report(e) }
   outcome = run(options) catch failure {
     say(failure.message)
