@@ -30,4 +30,4 @@
 - A setting applies to the whole tune wherever it's written, and can be given only once.
 - A tune with no notes is refused. So is a WAV file for a tune of over 13 hours, which is about all that the format holds.
 - `--svg` and `--wav` never replace a tune or a part of one, which is any file that begins with a comment, a setting, a note, a rest or a bar line. Where the shell sends standard output isn't checked.
-- If `--svg` and `--wav` name the same file, it gets the sound, and the picture is refused.
+- If `--svg` and `--wav` name the same file, the command is refused. If that can only be seen once the file exists, as on a disk that ignores case, it gets the sound and the exit code is 3.

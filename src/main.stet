@@ -33,6 +33,7 @@ table Outcome     | exit_code: u8 {
 type Failure { outcome: Outcome, message: Text }
 
 fn bad_input(message: Str) -> Failure { Failure { outcome: :bad_input, message } }
+fn output_lost(message: Str) -> Failure { Failure { outcome: :output_lost, message } }
 
 fn read_score(options: Options) -> Score {
   bytes = io.reader_or_stdin(options.tune.path()).read_all() catch e { fail bad_input("{e}") }
@@ -65,9 +66,20 @@ fn protect_tunes(option: Str, output: cli.File?, input: cli.FileOrDash) {
   }
 }
 
-fn write_outputs(options: Options, score: Score) {
+fn outputs_collide(options: Options) -> Bool {
+  (some(picture), some(sound)) = (options.svg?.path(), options.wav?.path()) else return false
+
+  // Unlike `is_same_file`, `is_within` can compare files that don't exist yet.
+  io.is_same_file(picture, sound) or (io.is_within(picture, sound) and io.is_within(sound, picture))
+}
+
+fn check_outputs(options: Options) {
   protect_tunes("--wav", options.wav, options.tune)
   protect_tunes("--svg", options.svg, options.tune)
+  if outputs_collide(options) { fail bad_input("--svg would overwrite the sound") }
+}
+
+fn write_outputs(options: Options, score: Score) {
   if options.wav is some(file) {
     performance = Performance(score, options.speed) catch _ {
       fail bad_input("the sound would last over 13 hours, which is too long for a WAV file")
@@ -77,11 +89,8 @@ fn write_outputs(options: Options, score: Score) {
   }
 
   if options.svg is some(file) {
-    // This comes after the sound is saved, since only files that exist can be compared.
-    if options.wav is some(sound) and io.is_same_file(file.path(), sound.path()) {
-      fail bad_input("--svg would overwrite the sound")
-    }
-
+    // On a disk that ignores case, two new names may only now turn out to be one file.
+    if outputs_collide(options) { fail output_lost("--svg would overwrite the sound") }
     io.save(file.path(), tab_svg.render(score))
   }
 
@@ -90,9 +99,8 @@ fn write_outputs(options: Options, score: Score) {
 
 fn run(options: Options) -> Outcome {
   score = read_score(options)
-  write_outputs(options, score) catch io.Error(e) {
-    fail Failure { outcome: :output_lost, message: "{e}" }
-  }
+  check_outputs(options) catch io.Error(e) { fail output_lost("{e}") }
+  write_outputs(options, score) catch io.Error(e) { fail output_lost("{e}") }
 
   complaints = score.complaints()
   for complaint in complaints { say(complaint) }
