@@ -171,3 +171,14 @@ test "naming one file for both outputs changes nothing" with scenarios {
     expect read_file_bytes("old.svg")?.size == 6 and read_file_bytes("new.svg") is none
   })
 }
+
+test "an unplayable note is named even if an output is lost" with scenarios {
+  with_tool(() => {
+    result = run_command("tune.txt --wav a.wav --svg missing/a.svg --speed 1000")
+    expect result.exit_code == 3 and read_file_bytes("a.wav") is not none
+    expect result.stderr.lines() == [
+      "pluck: C3 in bar 2 (line 5) can't be played: it's below the lowest string",
+      "pluck: \"missing/a.svg\": no such file or folder",
+    ]
+  })
+}

@@ -28,6 +28,10 @@ printf 'strings: G3\nfrets: 12\nreach: 4\nF#3 G3\n' > low.txt
 expect_exit 1 "$PROGRAM" low.txt
 expect_text err "F#3 in bar 1 (line 4) can't be played"
 
+# It's named even if the reader leaves long before the end of the tablature.
+{ cat low.txt; yes G3 | head -n 20000; } | "$PROGRAM" - 2> err | head -n 1 > out
+expect_text err "F#3 in bar 1 (line 4) can't be played"
+
 # The tune is never overwritten, even when it comes by way of standard input or a link.
 cp low.txt kept.txt
 ln -s low.txt link.txt
