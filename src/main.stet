@@ -5,7 +5,7 @@ import cli
 import io
 import system
 import ./performance { Performance, Speed }
-import ./score { Score }
+import ./score { Score, unplayable_notes }
 import ./tab_svg
 import ./tab_text
 import ./tune { Mistake }
@@ -98,6 +98,11 @@ fn write_outputs(options: Options, score: Score) {
 }
 
 fn run(options: Options) -> Outcome {
+  // Each unplayable note has had its message before anything is made without it.
+  claim before write_outputs(_, written) {
+    say.calls.size == unplayable_notes(written.tune.events, written.tune.instrument).size
+  }
+
   score = read_score(options)
   check_outputs(options) catch io.Error(e) { fail output_lost("{e}") }
   write_outputs(options, score) catch io.Error(e) { fail output_lost("{e}") }
