@@ -105,10 +105,10 @@ fn run(options: Options) -> Outcome {
 
   score = read_score(options)
   check_outputs(options) catch io.Error(e) { fail output_lost("{e}") }
-  write_outputs(options, score) catch io.Error(e) { fail output_lost("{e}") }
 
   complaints = score.complaints()
   for complaint in complaints { say(complaint) }
+  write_outputs(options, score) catch io.Error(e) { fail output_lost("{e}") }
   if complaints.is_empty() { :all_played } else { :some_unplayable }
 }
 
