@@ -32,6 +32,10 @@ test "a file from Windows reads the same" {
   expect parse("\u{FEFF}" + text.replace("\n", "\r\n")) == parse(text)
 }
 
+test "a comment ends at a carriage return" {
+  expect parse(open_g_banjo + "G3 # verse\rA3 B3").events.size == 3
+}
+
 test "a tune is recognized from any of its lines" (seed: u32) {
   expect any_piece(seed).text().lines().all(line => can_begin_with(line))
 }
