@@ -1,3 +1,4 @@
+import random
 import ./pieces { any_piece }
 import ./samples { banjo, open_g_banjo }
 
@@ -34,6 +35,18 @@ test "a file from Windows reads the same" {
 
 test "a comment ends at a carriage return" {
   expect parse(open_g_banjo + "G3 # verse\rA3 B3").events.size == 3
+}
+
+test "comments and any mix of line endings change nothing in a tune" (seed: u32) {
+  endings = ["\n", "\r\n", "\r", "\u{B}", "\u{85}", "\u{2028}", "\u{2029}"]
+  comments = ["", " #", "\t# G4 | tempo: 9"]
+  plain = any_piece(seed).text()
+  var rng = random.new(seed), mixed = ""
+  for line in plain.lines() {
+    mixed.add(line + comments[rng.below(comments.size)] + endings[rng.below(endings.size)])
+  }
+
+  expect parse(mixed) == parse(plain)
 }
 
 test "a tune is recognized from any of its lines" (seed: u32) {
