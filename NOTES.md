@@ -28,6 +28,7 @@
 - Pitches run from C0 to B9, in equal temperament with A4 at 440 Hz. A neck has at most 119 frets, which is that whole range.
 - A length is at most 10,000 beats, and has to be a whole number of 20,160ths of a beat. Others, such as 0.333, are refused and not rounded.
 - A setting applies to the whole tune wherever it's written, and can be given only once.
+- A line ends at LF, CR LF, a lone CR, a vertical tab, U+0085, U+2028 or U+2029. Byte order marks are ignored.
 - A tune with no notes is refused. So is a WAV file for a tune of over 13 hours, which is about all that the format holds.
 - `--svg` and `--wav` never replace a tune or a part of one, which is any file that begins with a comment, a setting, a note, a rest or a bar line. Where the shell sends standard output isn't checked.
 - If `--svg` and `--wav` name the same file, the command is refused. If that can only be seen once the file exists, as on a disk that ignores case, it gets the sound and the exit code is 3.

@@ -48,7 +48,7 @@ fn holds_a_tune(path: Path) -> Bool {
   if stat.kind != :file or stat.size == 0 { return false }
   var start = ""
   for chunk in io.reader(path) {
-    start = (start + chunk.utf8_lossy()).replace(tune.byte_order_mark, "").trim_start()
+    start = tune.plain_text(start + chunk.utf8_lossy()).trim_start()
     if start.size > tune.longest_name_bytes { break }
   }
 

@@ -115,7 +115,7 @@ test "nor is a tune that comes through a pipe" with scenarios {
 test "no output replaces a tune or a part of one, wherever the input came from" with scenarios {
   with_tool(() => {
     option = each("--svg", "--wav")
-    space = each("", "\u{FEFF}", "\u{FEFF}\r\n\t ", "\n".repeat(65_534))
+    space = each("", "\u{FEFF}", "\u{2028}", "\u{FEFF}\r\n\t ", "\n".repeat(65_534))
     parts: List<Text> = [
       short_tune,
       open_g_banjo,

@@ -4,7 +4,6 @@ import ./instrument { Fret, Instrument, String, fret_semitones, has_steps }
 import ./melody { Event, Melody }
 import ./pitch { parse_note }
 
-pub const byte_order_mark = "\u{FEFF}"
 pub const longest_name_bytes = 32  // No setting or note has a longer name.
 
 pub type Tempo = Int where 1 <= it <= 10_000  // Beats a minute.
@@ -126,8 +125,19 @@ fn cut_setting(line: Str) -> (Str, Str)? {
   (name, value.trim())
 }
 
-// Whether the text starts with a comment, a setting or a word of a melody, as a tune does, and any
-// of its lines. Only the first name counts, up to a space or a colon.
+// Pasted text may have any of these, and a comment mustn't run on past one. CR LF has to come
+// first.
+const other_line_endings: List<Text> = ["\r\n", "\r", "\u{B}", "\u{85}", "\u{2028}", "\u{2029}"]
+
+// Drops byte order marks, and ends every line with LF.
+pub fn plain_text(text: Str) -> Text {
+  var plain = text.replace("\u{FEFF}", "")
+  for ending in other_line_endings { plain = plain.replace(ending, "\n") }
+  plain
+}
+
+// Whether plain text starts with a comment, a setting or a word of a melody, as a tune does, and
+// any of its lines. Only the first name counts, up to a space or a colon.
 pub fn can_begin_with(text: Str) -> Bool {
   word = text.words().first() else return false
   (name, _) = word.cut(':')
@@ -139,7 +149,7 @@ pub fn can_begin_with(text: Str) -> Bool {
 
 pub fn parse(text: Str) -> Tune {
   var settings = Settings {}, seen = List<Setting>(), melody = Melody.new()
-  for index, content in text.trim_prefix(byte_order_mark).lines() {
+  for index, content in plain_text(text).lines() {
     line = index + 1
     if cut_setting(content) is some((name, value)) {
       setting = Setting.from_name(name.lower_ascii()) else fail Mistake.unknown_setting(line, name)
