@@ -53,6 +53,19 @@ test "a title can't add markup" {
   expect render(score_of(one_string + "title: <b> & co\nC4")).contains("&lt;b&gt; &amp; co")
 }
 
+test "a long title in capitals isn't cut off" {
+  title = "THE WONDERFUL WOMAN WHO WANDERED HOME FROM MOHAWK MOUNTAIN"
+  lines = elements(render(score_of(one_string + "title: {title}\nC4")), "left title")
+  expect lines.filter_map(line => content(line)).join(" ") == title
+
+  // Bold capitals average seven tenths of the font's size, and the margins are 940 apart.
+  for line in lines {
+    expect content(line) is some(text)
+      and attribute(line, "font-size") is some(size)
+      and 7 * text.size * size <= 9400
+  }
+}
+
 // An element that covers x to `right`, at height y. The tests below find each one by where it is.
 data Shape { class: Text, x: Int, right: Int, y: Int, text: Text }
 
