@@ -66,6 +66,25 @@ test "a long title in capitals isn't cut off" {
   }
 }
 
+// Whether the line ends within the margins, if each character is this share of the font's size.
+fn fits(line: Str, percent: Int) -> Bool {
+  text = content(line) else return false
+  text.char_count() * (attribute(line, "font-size") else 14) * percent <= 940 * 100
+}
+
+test "the whole heading fits the page, whatever the title and the tuning" {
+  title = each("W", "桜", "Mmm ", "a-b/").repeat(each(1, 8, 31, 60, 300))
+  strings = "G4@5 ".repeat(each(1, 12, 40))
+  score = score_of("title: {title}\nstrings: {strings}\nfrets: 9\nreach: 4\nG4")
+  svg = render(score)
+
+  // A title may be all wide letters, but a tuning always has its digits and spaces.
+  lines = elements(svg, "left title")
+  expect lines.all(line => fits(line, 110))
+  expect lines.filter_map(line => content(line)).join("").replace(" ", "") == title.replace(" ", "")
+  expect elements(svg, "left").any(line => content(line) == score.summary()[0] and fits(line, 65))
+}
+
 // An element that covers x to `right`, at height y. The tests below find each one by where it is.
 data Shape { class: Text, x: Int, right: Int, y: Int, text: Text }
 
