@@ -1,5 +1,6 @@
 // Tablature as a picture. It shows what the text does, and also how long each note rings.
 import markup
+import extra/ucd/breaks
 import ./effort { Shift }
 import ./hand { Grip }
 import ./layout { Row, ends_bar }
@@ -15,6 +16,7 @@ const string_gap = 24
 const above_staff = 62
 const below_staff = 76
 const line_height = 20
+const title_row_chars = 30.0  // This many fit across the page, even if each is a W.
 
 const style: Html = embed "tab_style.html"
 const finger_names: List<Text> = ["open string", "1 index", "2 middle", "3 ring", "4 little"]
@@ -83,16 +85,18 @@ fn edges(widths: [Int]) -> List<Int> {
 fn heading(edit parts: List<Html>, score: Score) -> Int {
   var y = margin
   title = score.tune.title
-  if not title.is_empty() {
+  for row in breaks.wrap_with_measure(title, title_row_chars, word => F64(word.char_count())) {
     y += line_height
-    size = (1600 / title.char_count()).clamp(10, 28)  // A long title shrinks to fit the page.
-    parts.push("<text class='left title' x='{margin}' y='{y}' font-size='{size}'>{title}</text>\n")
+    parts.push(
+      "<text class='left title' x='{margin}' y='{y}' font-size='28'>{row.to_text()}</text>\n"
+    )
     y += line_height / 2
   }
 
   for line in score.summary() {
     y += line_height
-    parts.push("<text class='left' x='{margin}' y='{y}'>{line}</text>\n")
+    size = (1440 / line.char_count()).clamp(1, 14)  // A long tuning shrinks to fit the page.
+    parts.push("<text class='left' x='{margin}' y='{y}' font-size='{size}'>{line}</text>\n")
   }
 
   y += line_height + 10
