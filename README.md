@@ -59,7 +59,7 @@ A note that the instrument doesn't have is named on standard error, marked `?` i
 - Two notes that ring together are never on the same string.
 - A note rings until the first later note or rest that stops it by the rules in NOTES.md, and no longer. So nothing rings into a rest, an open string is never cut off by another string, and a fret is held right up to a note in another position only if that shift is awkward.
 - No other choice of strings, frets, fingers and positions within the reach has fewer awkward shifts (src/proofs/fewest_shifts.stet). The summary gives their true number.
-- The sound is planned as one voice for each played note, with its written pitch and its string. A voice starts at the sample nearest to its note's time, and if a later note or rest stops it, ends at the sample nearest to that one's. Two voices on one string never overlap (src/performance.stet).
+- The sound is planned as one voice for each played note, with its written pitch and its string. A voice starts at the sample nearest to its note's time, and if a later note or rest stops it, ends at the sample nearest to that one's. Any other ends three seconds after the tune, and the planned sound is long enough for them all. Two voices on one string never overlap (src/performance.stet).
 
 The proofs stop there, before anything is laid out on a page or turned into samples. They cover the runs that give an answer, so they don't show that a good tune is accepted, or that the program never crashes.
 
@@ -68,7 +68,7 @@ The proofs stop there, before anything is laid out on a page or turned into samp
 - That the text and the picture show the chosen fingering. On random instruments, reaches and melodies, the tests read back each note's name, length, bar, string, fret, finger, hand position and `!`, and the picture's bands of ringing. They check these against the fingering, and against a separate model of the instrument. On short melodies, they also compare the printed count and `!` marks with a brute-force search.
 - The reason that a message gives, and that each message reaches the page and standard error.
 - Which fingering is chosen among those with equally few awkward shifts, on a few examples.
-- The samples: that each voice is in tune and silent outside its time, how it's damped, the three seconds at the end, the mix and the WAV file. Only a sound of over 13 hours is refused.
+- The samples: that each voice is in tune and silent outside its time, how it's damped, the mix and the WAV file. Only a sound of over 13 hours is refused.
 - The exit codes, and that `--svg` and `--wav` don't replace a tune.
 
 **Checked as it runs:** any index or sum that the compiler can't show to be safe, and that no sample is clipped. If one of those failed, the program would stop with exit code 101.

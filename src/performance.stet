@@ -44,11 +44,12 @@ pub spec fn plucks(score: Score, end: Int) -> [Int] {
 pub spec fn is_voice_of(voice: Voice, score: Score, speed: Int, at: Int) -> Bool {
   some(:play(grip)) = score.steps.get(at) else return false
   stop = score.ring_ends[at]
+  after_tune = if stop == score.steps.size { 3 * sample_rate } else { 0 }
   score.tune.events[at].note is some(note)
     and voice.pitch == note.pitch
     and voice.string == grip.string
     and is_on_time(voice.start, score.tune, speed, at)
-    and (stop == score.steps.size or is_on_time(voice.end, score.tune, speed, stop))
+    and is_on_time(voice.end - after_tune, score.tune, speed, stop)
 }
 
 pub fn Performance.new(score: Score, speed: Speed) -> Performance {
@@ -57,6 +58,11 @@ pub fn Performance.new(score: Score, speed: Speed) -> Performance {
     played = plucks(score, score.steps.size)
     result.voices.size == played.size
       and every index, voice in result.voices { is_voice_of(voice, score, speed, played[index]) }
+  }
+
+  // The sound doesn't end before any of its voices.
+  claim if succeeds {
+    every voice in result.voices { voice.end <= result.sample_count }
   }
 
   // A string never sounds two notes in the same sample.
