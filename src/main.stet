@@ -89,7 +89,7 @@ fn write_outputs(options: Options, score: Score) {
   }
 
   if options.svg is some(file) {
-    // On a disk that ignores case, two new names may only now turn out to be one file.
+    // By a link or on a disk that ignores case, two new names may only now lead to one file.
     if outputs_collide(options) { fail output_lost("--svg would overwrite the sound") }
     io.save(file.path(), tab_svg.render(score))
   }

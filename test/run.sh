@@ -50,6 +50,12 @@ for option in --svg --wav; do
   test -s "other$option"
 done
 
+# The picture doesn't replace the sound, even by a link that leads nowhere until the sound is saved.
+ln -s new.wav new.svg
+expect_exit 3 "$PROGRAM" low.txt --wav new.wav --svg new.svg
+expect_text err '--svg would overwrite the sound'
+test "$(head -c 4 new.wav)" = RIFF
+
 expect_exit 2 "$PROGRAM" missing
 expect_text err 'no such file or folder'
 
