@@ -5,6 +5,8 @@
 - **Does an unplayable note stop the run?** Here it doesn't. The note is named, keeps its time and is left silent, the files are still written, and the exit code is 1.
 - **In what unit is reach?** It's a count of frets, from the index finger's to the little finger's, both included. It's the same all along the neck, though real frets get closer together.
 - **How long does the hand need for an easy shift?** Any open string, rest or unplayable note counts as long enough, however short it is and however far the hand goes. The hand leaves as the last of those begins. The alternative is a least time for each fret of travel.
+- **Is `#F4` a comment?** Here it is, so someone who writes the sharp first, as on a staff, loses the rest of that line with no message. The alternative is to refuse a `#` that's joined to a note, and so to require a space when notes are commented out.
+- **Should the sound or the picture go to a pipe?** Here they go to files, and a pipe is refused with exit code 3. `--svg /dev/stdout` works, but the text follows the picture. The alternative is to allow pipes, and leave out the text when standard output is taken.
 - **Are there chords?** The spec says "melody", so notes are plucked one at a time. They overlap only by ringing.
 
 ## Rules that must always hold
@@ -17,7 +19,7 @@
 
 ## Other rules
 - An open string rings until it's plucked again or there's a rest. A pressed note also stops when its finger is needed for another note, when the hand leaves for another position, or when a note a semitone away is played, since a player would lift that finger.
-- Other strings ring on through an unplayable note.
+- Other strings ring on through an unplayable note, except for pressed ones if the hand travels then.
 - Strings that still ring after the last note get three more seconds of sound.
 - The first note of each bar is plucked a little harder. Bars needn't be equally long.
 - The loudest moment of every WAV file has the same level.
@@ -29,6 +31,7 @@
 - A length is at most 10,000 beats, and has to be a whole number of 20,160ths of a beat. Others, such as 0.333, are refused and not rounded.
 - A setting applies to the whole tune wherever it's written, and can be given only once.
 - A line ends at LF, CR LF, a lone CR, a vertical tab, U+0085, U+2028 or U+2029. Byte order marks are ignored.
+- A title with a tab, another control character or a mark of text direction is refused.
 - A tune with no notes is refused. So is a WAV file for a tune of over 13 hours, which is about all that the format holds.
 - `--svg` and `--wav` never replace a tune or a part of one, which is any file that begins with a comment, a setting, a note, a rest or a bar line. Where the shell sends standard output isn't checked.
 - If `--svg` and `--wav` name the same file, the command is refused. If that can only be seen once the file exists, as on a disk that ignores case, it gets the sound and the exit code is 3.

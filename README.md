@@ -44,12 +44,12 @@ A shift is *awkward* when the hand has to go straight from a pressed note to ano
 | `frets:` | How many frets the neck has. |
 | `reach:` | How many frets your hand covers without moving. With 4, an index finger on fret 2 lets the little finger reach fret 5. |
 | `tempo:` | Beats a minute. It's 100 if you leave it out. |
-| `title:` | Optional. |
+| `title:` | Optional. It's the whole rest of its line, so a `#` there doesn't start a comment. |
 | `steps:` | Optional, for frets that aren't a semitone apart. A dulcimer's is `2 2 1 2 2 1 2`, which repeats along the neck. |
 
 The other lines are the melody, with spaces between its words. `C4` is middle C, `F#4` and `Bb3` have accidentals, `r` is a rest and `|` is a bar line. A length in beats goes after a colon, as in `G4:2`, `G4:1/3` or `r:1.5`, and holds until the next one. The first is 1. A word that begins with `#` starts a comment.
 
-A note that the instrument doesn't have is named on standard error, marked `?` in the tablature and left silent. The exit code is then 1. It's 2 for a mistake in the tune or the command, and 3 if the output couldn't be written.
+A note that the instrument doesn't have is named on standard error, marked `?` in the tablature and left silent. The exit code is then 1. It's 2 for a mistake in the tune or the command, and 3 if the output couldn't be written. A pipe that closes early, as with `| head`, gives 141.
 
 ## How sure it is
 **Proved,** for any instrument, reach and melody, once the tune has been read. Most of the claims are in src/score.stet.
@@ -60,6 +60,7 @@ A note that the instrument doesn't have is named on standard error, marked `?` i
 - A note rings until the first later note or rest that stops it by the rules in NOTES.md, and no longer. So nothing rings into a rest, an open string is never cut off by another string, and a fret is held right up to a note in another position only if that shift is awkward.
 - No other choice of strings, frets, fingers and positions within the reach has fewer awkward shifts (src/proofs/fewest_shifts.stet). The summary gives their true number.
 - The sound is planned as one voice for each played note, with its written pitch and its string. A voice starts at the sample nearest to its note's time, and if a later note or rest stops it, ends at the sample nearest to that one's. Any other ends three seconds after the tune, and the planned sound is long enough for them all. Two voices on one string never overlap (src/performance.stet).
+- Before any output is written, as many messages have been issued as there are unplayable notes. A run that exits with 2 has saved nothing (src/main.stet).
 
 The proofs stop there, before anything is laid out on a page or turned into samples. They cover the runs that give an answer, so they don't show that a good tune is accepted, or that the program never crashes.
 
@@ -69,6 +70,7 @@ The proofs stop there, before anything is laid out on a page or turned into samp
 - The reason that a message gives, and that each message reaches the page and standard error.
 - Which fingering is chosen among those with equally few awkward shifts, on a few examples.
 - The samples: that each voice is in tune and silent outside its time, how it's damped, the mix and the WAV file. Only a sound of over 13 hours is refused.
-- The exit codes, and that `--svg` and `--wav` don't replace a tune.
+- That the picture's heading fits the page, by an estimate of its letters' widths.
+- Which exit code a run gets, and that `--svg` and `--wav` don't replace a tune.
 
 **Checked as it runs:** any index or sum that the compiler can't show to be safe, and that no sample is clipped. If one of those failed, the program would stop with exit code 101.
