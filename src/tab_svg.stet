@@ -1,6 +1,6 @@
 // Tablature as a picture. It shows what the text does, and also how long each note rings.
 import markup
-import extra/ucd/breaks
+import unicode/wrapping
 import ./effort { Shift }
 import ./hand { Grip }
 import ./layout { Row, ends_bar }
@@ -16,7 +16,7 @@ const string_gap = 24
 const above_staff = 62
 const below_staff = 76
 const line_height = 20
-const title_row_chars = 30.0  // This many fit across the page, even if each is a W.
+const title_row_chars = 30  // This many fit across the page, even if each is a W.
 
 const style: Html = embed "tab_style.html"
 const finger_names: List<Text> = ["open string", "1 index", "2 middle", "3 ring", "4 little"]
@@ -84,12 +84,9 @@ fn edges(widths: [Int]) -> List<Int> {
 // Draws the title, the summary and the key, and returns the height that they take.
 fn heading(edit parts: List<Html>, score: Score) -> Int {
   var y = margin
-  title = score.tune.title
-  for row in breaks.wrap_with_measure(title, title_row_chars, word => F64(word.char_count())) {
+  for row in title_rows(score.tune.title) {
     y += line_height
-    parts.push(
-      "<text class='left title' x='{margin}' y='{y}' font-size='28'>{row.to_text()}</text>\n"
-    )
+    parts.push("<text class='left title' x='{margin}' y='{y}' font-size='28'>{row}</text>\n")
     y += line_height / 2
   }
 
@@ -115,6 +112,18 @@ fn heading(edit parts: List<Html>, score: Score) -> Int {
 
     """)
   y + 10
+}
+
+// Breaks a title at its spaces, and inside any word that's longer than a row.
+fn title_rows(title: Str) -> List<Text> {
+  var rows = List<Text>()
+  for words in wrapping.at_spaces(title, F64(title_row_chars), word => F64(word.char_count())) {
+    for chars in words.char_list().chunks(title_row_chars) {
+      rows.push(chars.map(char => "{char}").join(""))
+    }
+  }
+
+  rows
 }
 
 // The band runs from the note, which may be in an earlier row, to the step that stops it.
