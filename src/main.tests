@@ -72,6 +72,20 @@ test "a mistake in the tune exits with 2 and prints no tablature" with scenarios
   })
 }
 
+test "a note or a string with its sharp first is refused" with scenarios {
+  with_tool(() => {
+    (text, line, word) = each(
+      (open_g_banjo + "tempo: 100\nG3 #A3 B3\n", 5, "#A3"),
+      ("strings: A4@5 D3 #F3 A3 D4\nfrets: 22\nreach: 4\ntempo: 100\nD3 F#3 A3 D4\n", 1, "#F3"),
+    )
+    advice = "a sharp goes after its letter (as in F#4), and a comment needs a space after its #"
+    expect run_command("-", input: text) == CommandResult {
+      exit_code: 2,
+      stderr: "pluck: line {line}: {word} isn't a note or a comment: {advice}\n",
+    }
+  })
+}
+
 test "the sound is saved at practice speed" with scenarios {
   with_tool(() => {
     tune = open_g_banjo + "tempo: 600\nG3:7/8 r"
