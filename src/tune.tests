@@ -49,6 +49,42 @@ test "comments and any mix of line endings change nothing in a tune" (seed: u32)
   expect parse(mixed) == parse(plain)
 }
 
+// Returns "" if the tune is accepted.
+fn refusal(text: Str) -> Text {
+  _ = parse(text) catch mistake { return mistake.message() }
+  ""
+}
+
+test "a sharp before any note's name is refused, at any place in any line" (seed: u32) {
+  accidentals = ["", "", "", "#", "♯", "b", "♭", "##", "bb"]
+  endings = ["", "", ":1/2", "@5", ":", "|", ",", "4", "th", "é", "#"]
+  lines = any_piece(seed).text().lines()
+  var rng = random.new(seed)
+  for index, line in lines {
+    words = line.words().list()
+    for at in 0..=words.size {
+      letter = Char("ABCDEFGabcdefg"[rng.below(14)])
+      name = "{letter}{accidentals[rng.below(accidentals.size)]}{rng.between(1, 8)}"
+      word = "#{name}{endings[rng.below(endings.size)]}"
+      var changed = lines.map(each => Text(each))
+      changed[index] = "{words[..at].join(" ")} {word} {words[at..].join(" ")}"
+      expect refusal(changed.join("\n")).starts_with("line {index + 1}: {word} isn't a note or a")
+    }
+  }
+}
+
+test "so is one that's joined to a setting's colon, or at either end of the range" {
+  word = each("#C0", "#F3", "#B9")
+  expect refusal("strings:{word} A3").starts_with("line 1: {word} isn't a note or a comment")
+}
+
+test "other comments, what's inside them and titles aren't taken for sharps" {
+  comment = each("#", "# A3 #F4", "#verse #F4", "#A part", "#2", "#H3", "#Am7", "#bar2", "#é1")
+  tune = parse("title: Study #A3\n{open_g_banjo}tempo: 80 {comment}\n{comment}\nG3 {comment}\nB3")
+  expect tune.title == "Study #A3" and tune.tempo == 80
+  expect tune.events.map(event => event.note?.name else "r") == ["G3", "B3"]
+}
+
 test "a tune is recognized from any of its lines" (seed: u32) {
   expect any_piece(seed).text().lines().all(line => can_begin_with(line))
 }
@@ -83,10 +119,7 @@ test "the largest values are accepted" {
   expect tune.instrument.semitones.last() == 1428 and tune.reach == 119 and tune.tempo == 10_000
 }
 
-fn message_for(ending: Str) -> Text {
-  _ = parse("strings: G4@5\nreach: 4\n" + ending) catch mistake { return mistake.message() }
-  ""
-}
+fn message_for(ending: Str) -> Text { refusal("strings: G4@5\nreach: 4\n" + ending) }
 
 test message_for {
   "G4:0"         => "line 3: G4:0 needs a usual length in beats after its colon, such as 2, 1/3 or 1.5"
