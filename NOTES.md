@@ -5,7 +5,7 @@
 - **Does an unplayable note stop the run?** Here it doesn't. The note is named, keeps its time and is left silent, the files are still written, and the exit code is 1.
 - **In what unit is reach?** It's a count of frets, from the index finger's to the little finger's, both included. It's the same all along the neck, though real frets get closer together.
 - **How long does the hand need for an easy shift?** Any open string, rest or unplayable note counts as long enough, however short it is and however far the hand goes. The hand leaves as the last of those begins. The alternative is a least time for each fret of travel.
-- **Is `#F4` a comment?** Here it is, so someone who writes the sharp first, as on a staff, loses the rest of that line with no message. The alternative is to refuse a `#` that's joined to a note, and so to require a space when notes are commented out.
+- **Is `##F4` a comment?** Here it is, since what follows its first `#` isn't a note's name. So are `#F`, which has no octave, and `#B#9`, which is past the highest pitch. Someone who meant those as notes loses the rest of that line with no message, in spite of rule 7. The alternative is to refuse a name after any number of `#`, and so a heading such as `##A1` too.
 - **Should the sound or the picture go to a pipe?** Here they go to files, and a pipe is refused with exit code 3. `--svg /dev/stdout` works, but the text follows the picture. The alternative is to allow pipes, and leave out the text when standard output is taken.
 - **Are there chords?** The spec says "melody", so notes are plucked one at a time. They overlap only by ringing.
 
@@ -16,6 +16,7 @@
 4. A string sounds only one note at a time.
 5. A note rings until its string is plucked again or released, and no longer.
 6. No other fingering of my tune has fewer awkward shifts.
+7. A note or a string that I wrote with its sharp first is never dropped without a word.
 
 ## Other rules
 - An open string rings until it's plucked again or there's a rest. A pressed note also stops when its finger is needed for another note, when the hand leaves for another position, or when a note a semitone away is played, since a player would lift that finger.

@@ -47,7 +47,7 @@ A shift is *awkward* when the hand has to go straight from a pressed note to ano
 | `title:` | Optional. It's the whole rest of its line, so a `#` there doesn't start a comment. |
 | `steps:` | Optional, for frets that aren't a semitone apart. A dulcimer's is `2 2 1 2 2 1 2`, which repeats along the neck. |
 
-The other lines are the melody, with spaces between its words. `C4` is middle C, `F#4` and `Bb3` have accidentals, `r` is a rest and `|` is a bar line. A length in beats goes after a colon, as in `G4:2`, `G4:1/3` or `r:1.5`, and holds until the next one. The first is 1. A word that begins with `#` starts a comment.
+The other lines are the melody, with spaces between its words. `C4` is middle C, `F#4` and `Bb3` have accidentals, `r` is a rest and `|` is a bar line. A length in beats goes after a colon, as in `G4:2`, `G4:1/3` or `r:1.5`, and holds until the next one. The first is 1. A word that begins with `#` starts a comment. But if a note's name follows that `#` directly, as in `#F4`, the tune is refused: write `F#4` for the note, or `# F4` for a comment.
 
 A note that the instrument doesn't have is named on standard error, marked `?` in the tablature and left silent. The exit code is then 1. It's 2 for a mistake in the tune or the command, and 3 if the output couldn't be written. A pipe that closes early, as with `| head`, gives 141.
 
@@ -65,7 +65,7 @@ A note that the instrument doesn't have is named on standard error, marked `?` i
 The proofs stop there, before anything is laid out on a page or turned into samples. They cover the runs that give an answer, so they don't show that a good tune is accepted, or that the program never crashes.
 
 **Only tested:**
-- Reading the tune: its settings, lengths, bars and lines, and every spelling of every note.
+- Reading the tune: its settings, lengths, bars, lines and comments, every spelling of every note, and that a sharp written first is refused.
 - That the text and the picture show the chosen fingering. On random instruments, reaches and melodies, the tests read back each note's name, length, bar, string, fret, finger, hand position and `!`, and the picture's bands of ringing. They check these against the fingering, and against a separate model of the instrument. On short melodies, they also compare the printed count and `!` marks with a brute-force search.
 - The reason that a message gives, and that each message reaches the page and standard error.
 - Which fingering is chosen among those with equally few awkward shifts, on a few examples.

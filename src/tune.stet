@@ -28,6 +28,7 @@ pub table Setting | wanted: Str {
 pub type Mistake =
   | not_a_note(line: Int, word: Text)
   | not_a_length(line: Int, word: Text)
+  | sharp_first(line: Int, word: Text)
   | unknown_setting(line: Int, name: Text)
   | bad_setting(line: Int, Setting)
   | repeated_setting(line: Int, Setting)
@@ -41,6 +42,10 @@ pub fn Mistake.message(self) -> Text {
       "line {line}: {word} isn't a note from C0 to B9 (as in F#4), a rest (r) or a bar line (|)"
     :not_a_length(line, word) =>
       "line {line}: {word} needs a usual length in beats after its colon, such as 2, 1/3 or 1.5"
+    :sharp_first(line, word) => {
+      advice = "a sharp goes after its letter (as in F#4), and a comment needs a space after its #"
+      "line {line}: {word} isn't a note or a comment: {advice}"
+    }
     :unknown_setting(line, name) => {
       known = Setting.all.map(setting => setting.name).join(", ")
       "line {line}: {name} isn't one of the settings: {known}"
@@ -66,15 +71,13 @@ type Settings {
 
 // Returns none if the value doesn't suit the setting.
 fn Settings.with_value(take self, setting: Setting, value: Str) -> Settings? {
-  plain = without_comment(value)
   match setting {
-    // A title may well contain a #, as in "Study #2".
     :title => Settings { ..self, title: try parse_title(value) }
-    :strings => Settings { ..self, strings: try parse_strings(plain) }
-    :frets => Settings { ..self, frets: try parse_fret_count(plain) }
-    :steps => Settings { ..self, steps: try parse_steps(plain) }
-    :reach => Settings { ..self, reach: try Reach.of(try plain.to_int()) }
-    :tempo => Settings { ..self, tempo: try Tempo.of(try plain.to_int()) }
+    :strings => Settings { ..self, strings: try parse_strings(value) }
+    :frets => Settings { ..self, frets: try parse_fret_count(value) }
+    :steps => Settings { ..self, steps: try parse_steps(value) }
+    :reach => Settings { ..self, reach: try Reach.of(try value.to_int()) }
+    :tempo => Settings { ..self, tempo: try Tempo.of(try value.to_int()) }
   }
 }
 
@@ -110,10 +113,18 @@ fn parse_steps(text: Str) -> List<u8>? {
   if steps.is_empty() { none } else { steps }
 }
 
-// A comment starts at a # that begins a word, since any other # is a sharp.
-fn without_comment(line: Str) -> Text {
-  words = line.words().list()
-  words[..words.find_where(word => word.starts_with("#")) else words.size].join(" ")
+// A comment starts at a # that begins a word, since any other # is a sharp. If a note's name is
+// joined to it, she may have meant a sharp, as on a staff, so that's refused.
+fn without_comment(text: Str, line: Int) -> Text {
+  words = text.words().list()
+  end = words.find_where(word => word.starts_with("#")) else return words.join(" ")
+  if starts_with_note(words[end].trim_prefix("#")) { fail Mistake.sharp_first(line, words[end]) }
+  words[..end].join(" ")
+}
+
+fn starts_with_note(text: Str) -> Bool {
+  octave_at = text.bytes.find_where(byte => byte.is_digit()) else return false
+  parse_note(text.first_bytes(octave_at + 1)) is not none
 }
 
 // Splits a setting's line into its name and value. A note can have a colon too, as in G4:2, but
@@ -155,9 +166,12 @@ pub fn parse(text: Str) -> Tune {
       setting = Setting.from_name(name.lower_ascii()) else fail Mistake.unknown_setting(line, name)
       if seen.has(setting) { fail Mistake.repeated_setting(line, setting) }
       seen.push(setting)
-      settings = settings.with_value(setting, value) else fail Mistake.bad_setting(line, setting)
+
+      // A title may well contain a #, as in "Study #2".
+      plain: Text = if setting == :title { value } else { without_comment(value, line) }
+      settings = settings.with_value(setting, plain) else fail Mistake.bad_setting(line, setting)
     } else {
-      add_words(edit melody, without_comment(content), line)
+      add_words(edit melody, without_comment(content, line), line)
     }
   }
 
