@@ -2,18 +2,18 @@
 part proofs/fewest_shifts
 
 import ./effort { Approach, Cost, grip_cost, move_cost }
-import ./hand { Grip, Reach, grips }
-import ./instrument { Instrument }
+import ./hand { Grip, grips }
 import ./melody { Event }
+import ./tune { Tune }
 
 // What the player does for one event of the melody.
 pub type Step = play(Grip) | rest | unplayable
 
-pub spec fn is_faithful(step: Step, event: Event, instrument: Instrument, reach: Int) -> Bool {
+pub spec fn is_faithful(step: Step, event: Event, tune: Tune) -> Bool {
   match step {
-    :play(grip) => event.note is some(note) and grip.plays(instrument, reach, note.pitch)
+    :play(grip) => event.note is some(note) and grip.plays(tune.instrument, tune.reach, note.pitch)
     :rest => event.note is none
-    :unplayable => event.note is some(note) and not instrument.can_play(note.pitch)
+    :unplayable => event.note is some(note) and not tune.instrument.can_play(note.pitch)
   }
 }
 
@@ -35,73 +35,61 @@ pub spec fn awkward_shifts(steps: [Step], end: Int) -> Int {
   awkward_shifts(steps, end - 1) + if is_awkward(steps, end - 1) { 1 } else { 0 }
 }
 
-pub spec fn is_fingering(
-  steps: [Step],
-  events: [Event],
-  instrument: Instrument,
-  reach: Int,
-) -> Bool {
-  steps.size == events.size
-    and every at, step in steps { is_faithful(step, events[at], instrument, reach) }
+pub spec fn is_fingering(steps: [Step], tune: Tune) -> Bool {
+  steps.size == tune.events.size
+    and every at, step in steps { is_faithful(step, tune.events[at], tune) }
 }
 
 // Whether no way to play the melody, with any strings, fingers and positions that are within the
 // reach, has fewer awkward shifts than `steps`.
-pub spec fn is_smoothest(
-  steps: [Step],
-  events: [Event],
-  instrument: Instrument,
-  reach: Int,
-) -> Bool {
+pub spec fn is_smoothest(steps: [Step], tune: Tune) -> Bool {
   every rival: List<Step> {
-    if is_fingering(rival, events, instrument, reach) {
+    if is_fingering(rival, tune) {
       awkward_shifts(steps, steps.size) <= awkward_shifts(rival, rival.size)
     }
   }
 }
 
 // Returns the fingering with the fewest awkward shifts, and among those, the least effort.
-pub fn search(events: [Event], instrument: Instrument, reach: Reach) -> List<Step> {
-  claim result.size == events.size
-  claim every at, step in result { is_faithful(step, events[at], instrument, reach) }
+pub fn search(tune: Tune) -> List<Step> {
+  claim result.size == tune.events.size
+  claim every at, step in result { is_faithful(step, tune.events[at], tune) }
   claim every step in result {
-    if step is :play(grip) { grip.suits_finger(reach) }
+    if step is :play(grip) { grip.suits_finger(tune.reach) }
   }
 
-  claim is_smoothest(result, events, instrument, reach)
+  claim is_smoothest(result, tune)
 
-  (choices, layers) = cheapest_choices(events, instrument, reach)
-  steps = List.filled_by(events.size, at => chosen_step(events[at], choices[at], instrument, reach))
+  (choices, layers) = cheapest_choices(tune)
+  steps = List.filled_by(tune.events.size, at => chosen_step(tune.events[at], choices[at], tune))
 
-  proof a_traced_fingering_costs_its_route(
-    steps, choices, layers, events, instrument, reach, events.size,
-  )
+  proof a_traced_fingering_costs_its_route(steps, choices, layers, tune, tune.events.size)
   prove every rival: List<Step> {
-    if is_fingering(rival, events, instrument, reach) {
-      awkward_shifts(steps, events.size) <= awkward_shifts(rival, events.size)
+    if is_fingering(rival, tune) {
+      awkward_shifts(steps, tune.events.size) <= awkward_shifts(rival, tune.events.size)
     }
   } by {
-    no_fingering_beats_a_layer(rival, layers, events, instrument, reach, events.size)
+    no_fingering_beats_a_layer(rival, layers, tune, tune.events.size)
   }
 
   steps
 }
 
 // The ways to play an event, or none if it's a rest or can't be played.
-fn grips_for(event: Event, instrument: Instrument, reach: Reach) -> List<Grip>? {
-  options = grips(instrument, reach, (try event.note).pitch)
+fn grips_for(event: Event, tune: Tune) -> List<Grip>? {
+  options = grips(tune.instrument, tune.reach, (try event.note).pitch)
   if options.is_empty() { none } else { options }
 }
 
-fn chosen_step(event: Event, choice: Size, instrument: Instrument, reach: Reach) -> Step {
-  claim is_faithful(result, event, instrument, reach)
-  claim if result is :play(grip) { grip.suits_finger(reach) }
+fn chosen_step(event: Event, choice: Size, tune: Tune) -> Step {
+  claim is_faithful(result, event, tune)
+  claim if result is :play(grip) { grip.suits_finger(tune.reach) }
   claim if result is :play(grip) {
-    grips_for(event, instrument, reach) is some(options) and options.get(choice) == grip
+    grips_for(event, tune) is some(options) and options.get(choice) == grip
   }
 
   if event.note is none { return :rest }
-  options = grips_for(event, instrument, reach) else return :unplayable
+  options = grips_for(event, tune) else return :unplayable
   :play(options[choice])
 }
 
@@ -112,29 +100,25 @@ data Route { grip: Grip, cost: Cost, previous: Size }
 // For each event that has grips, says which of them to use. This is the Viterbi algorithm: a cost
 // depends only on two notes in a row, so one route for each grip is enough. Only the proof gets the
 // routes of every event, which would take too much memory to keep.
-fn cheapest_choices(
-  events: [Event],
-  instrument: Instrument,
-  reach: Reach,
-) -> (List<Size>, ProofOnly<List<List<Route>>>) {
-  claim are_layers(result.1, events, instrument, reach)
-  claim is_traced(result.0, result.1, events, instrument)
+fn cheapest_choices(tune: Tune) -> (List<Size>, ProofOnly<List<List<Route>>>) {
+  claim are_layers(result.1, tune)
+  claim is_traced(result.0, result.1, tune)
 
   var routes = List<Route>(), approach = Approach.after_silence
   var links = List<List<Size>>()
   spec var layers: List<List<Route>> = [[]]
-  for at, event in events {
+  for at, event in tune.events {
     // Each layer so far has the best way to reach each of its event's grips.
-    invariant are_layers(layers, events, instrument, reach)
+    invariant are_layers(layers, tune)
     invariant layers.size == at + 1 and links.size == at and layers[at] == routes
-    invariant (approach is :straight_after(_)) == is_played(events, at - 1, instrument)
+    invariant (approach is :straight_after(_)) == is_played(tune, at - 1)
     invariant every done, previous in links {
-      are_links(previous, layers[done + 1], is_played(events, done, instrument))
+      are_links(previous, layers[done + 1], is_played(tune, done))
     }
 
-    if grips_for(event, instrument, reach) is some(options) {
+    if grips_for(event, tune) is some(options) {
       routes = options.map(grip => {
-        cheapest_route(routes, approach, grip, grip_cost(grip, instrument, reach))
+        cheapest_route(routes, approach, grip, grip_cost(grip, tune.instrument, tune.reach))
       })
 
       links.push(routes.map(route => route.previous))
@@ -147,17 +131,15 @@ fn cheapest_choices(
     spec layers = layers + [routes]
   }
 
-  var choices = List<Size>.filled(events.size, 0)
+  var choices = List<Size>.filled(tune.events.size, 0)
   var choice: Size = routes.find_min_by(route => route.cost) else 0
   for at, previous in reverse links {
     // The choices from `at` on follow the cheapest route back from the end.
-    invariant is_cheapest(routes, if at == events.size { choice } else { choices[events.size - 1] })
-    invariant if at < events.size {
-      leads_to(layers, events, instrument, at, choice, choices[at])
-    }
+    invariant is_cheapest(routes, if at == links.size { choice } else { choices[links.size - 1] })
+    invariant if at < tune.events.size { leads_to(layers, tune, at, choice, choices[at]) }
 
-    invariant every later in at + 1..events.size {
-      leads_to(layers, events, instrument, later, choices[later - 1], choices[later])
+    invariant every later in at + 1..tune.events.size {
+      leads_to(layers, tune, later, choices[later - 1], choices[later])
     }
 
     choices[at] = choice

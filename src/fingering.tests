@@ -1,13 +1,18 @@
 import random
-import ./instrument { String, fret_semitones }
+import ./hand { Reach }
+import ./instrument { Instrument, String, fret_semitones }
 import ./melody { ticks_per_beat }
 import ./pieces { Course, Piece, Written }
 import ./pitch { Note }
 import ./samples { banjo, events_of, string }
 
+fn tune_of(events: [Event], instrument: Instrument, reach: Reach) -> Tune {
+  Tune { title: "", instrument, reach, tempo: 100, events }
+}
+
 // Writes each note as string/fret/finger.
 fn fingered(melody: Str, instrument: Instrument = banjo(), reach: Reach = 4) -> Text {
-  search(events_of(melody), instrument, reach)
+  search(tune_of(events_of(melody), instrument, reach))
     .map(step => match step {
       :play(grip) => "{grip.string + 1}/{grip.fret}/{grip.finger}"
       :rest => "r"
@@ -43,7 +48,7 @@ test "the short string is pressed only when that helps" {
 
 fn positions(melody: Str, reach: Reach) -> List<Int> {
   one_string = Instrument { strings: [string("C4")], semitones: fret_semitones(12, [1]) }
-  search(events_of(melody), one_string, reach).filter_map(step => {
+  search(tune_of(events_of(melody), one_string, reach)).filter_map(step => {
     if step is :play(grip) { Int(grip.position) } else { none }
   })
 }
@@ -100,7 +105,7 @@ fn awkward_shifts_chosen(melody: SmallMelody, strings: SmallStrings, reach: Smal
     length: ticks_per_beat,
   })
 
-  steps = search(events, instrument, reach)
+  steps = search(tune_of(events, instrument, reach))
   var awkward = 0
   for at in 1..steps.size {
     if steps[at - 1] is :play(from) and steps[at] is :play(to) {

@@ -14,11 +14,9 @@ pub type Score {
 }
   claim @steps.size == @tune.events.size == @ring_ends.size
   // Each note is played at its written pitch and within reach, unless no string and fret has it.
-  claim every at, step in @steps {
-    is_faithful(step, @tune.events[at], @tune.instrument, @tune.reach)
-  }
+  claim every at, step in @steps { is_faithful(step, @tune.events[at], @tune) }
   // No other fingering has fewer awkward shifts.
-  claim is_smoothest(@steps, @tune.events, @tune.instrument, @tune.reach)
+  claim is_smoothest(@steps, @tune)
   // A note rings until its string is plucked again or released, and no longer.
   claim every at, end in @ring_ends { rings_until(@steps, at, end) }
   // Nothing sounds during a rest that she wrote.
@@ -49,7 +47,7 @@ pub type Score {
 pub fn Score.new(take tune: Tune) -> Score {
   claim identical(result.tune, old tune)
 
-  steps = search(tune.events, tune.instrument, tune.reach)
+  steps = search(tune)
   ring_ends = List.filled_by(steps.size, at => ring_end(steps, at))
   Score { tune, steps, ring_ends }
 }

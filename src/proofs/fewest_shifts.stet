@@ -5,8 +5,10 @@
 // just what the cheapest route of the last layer does.
 part of fingering
 
-spec fn is_played(events: [Event], at: Int, instrument: Instrument) -> Bool {
-  0 <= at < events.size and events[at].note is some(note) and instrument.can_play(note.pitch)
+spec fn is_played(tune: Tune, at: Int) -> Bool {
+  0 <= at < tune.events.size
+    and tune.events[at].note is some(note)
+    and tune.instrument.can_play(note.pitch)
 }
 
 // The awkward shifts of a route once it has gone on to `grip`.
@@ -25,44 +27,25 @@ spec fn continues_best(before: [Route], route: Route, is_straight: Bool) -> Bool
 }
 
 // Whether `after` has the routes that event `at` makes from those in `before`.
-spec fn is_next_layer(
-  before: [Route],
-  after: [Route],
-  events: [Event],
-  at: Int,
-  instrument: Instrument,
-  reach: Reach,
-) -> Bool {
-  if not is_played(events, at, instrument) { return after == before }
-  some(options) = grips_for(events[at], instrument, reach) else return false
-  is_straight = is_played(events, at - 1, instrument)
+spec fn is_next_layer(before: [Route], after: [Route], tune: Tune, at: Int) -> Bool {
+  if not is_played(tune, at) { return after == before }
+  some(options) = grips_for(tune.events[at], tune) else return false
+  is_straight = is_played(tune, at - 1)
   after.size == options.size and every index, route in after {
     route.grip == options[index] and continues_best(before, route, is_straight)
   }
 }
 
-spec fn are_layers(
-  layers: [List<Route>],
-  events: [Event],
-  instrument: Instrument,
-  reach: Reach,
-) -> Bool {
-  layers.size >= 1 and layers[0].size == 0 and every at in 0..layers.size - 1 {
-    is_next_layer(layers[at], layers[at + 1], events, at, instrument, reach)
-  }
+spec fn are_layers(layers: [List<Route>], tune: Tune) -> Bool {
+  layers.size >= 1
+    and layers[0].size == 0
+    and every at in 0..layers.size - 1 { is_next_layer(layers[at], layers[at + 1], tune, at) }
 }
 
 // Whether route `choice`, of those after event `at`, continues route `earlier` of those before it.
-spec fn leads_to(
-  layers: [List<Route>],
-  events: [Event],
-  instrument: Instrument,
-  at: Int,
-  earlier: Int,
-  choice: Int,
-) -> Bool {
+spec fn leads_to(layers: [List<Route>], tune: Tune, at: Int, earlier: Int, choice: Int) -> Bool {
   if not 0 <= at < layers.size - 1 { return false }
-  if not is_played(events, at, instrument) { return earlier == choice }
+  if not is_played(tune, at) { return earlier == choice }
   0 <= choice < layers[at + 1].size and earlier == layers[at + 1][choice].previous
 }
 
@@ -80,17 +63,11 @@ spec fn is_cheapest(routes: [Route], choice: Int) -> Bool {
 }
 
 // Whether `choices` follows the cheapest of the last routes back to the start.
-spec fn is_traced(
-  choices: [Size],
-  layers: [List<Route>],
-  events: [Event],
-  instrument: Instrument,
-) -> Bool {
-  if not (choices.size == events.size and layers.size == events.size + 1) { return false }
-  if events.size == 0 { return true }
-  is_cheapest(layers[events.size], choices[events.size - 1]) and every at in 1..events.size {
-    leads_to(layers, events, instrument, at, choices[at - 1], choices[at])
-  }
+spec fn is_traced(choices: [Size], layers: [List<Route>], tune: Tune) -> Bool {
+  if not (choices.size == tune.events.size and layers.size == tune.events.size + 1) { return false }
+  if tune.events.size == 0 { return true }
+  is_cheapest(layers[tune.events.size], choices[tune.events.size - 1])
+    and every at in 1..tune.events.size { leads_to(layers, tune, at, choices[at - 1], choices[at]) }
 }
 
 // Whether the route leaves the hand where the rival's first `end` steps do, with no more awkward
@@ -102,26 +79,19 @@ spec fn stands_in(route: Route, rival: [Step], end: Int) -> Bool {
   route.grip.fret == grip.fret and route.grip.position == grip.position
 }
 
-proof fn no_fingering_beats_a_layer(
-  rival: [Step],
-  layers: [List<Route>],
-  events: [Event],
-  instrument: Instrument,
-  reach: Reach,
-  end: Int,
-) {
-  require is_fingering(rival, events, instrument, reach)
-  require are_layers(layers, events, instrument, reach), layers.size == events.size + 1
-  require 0 <= end <= events.size
+proof fn no_fingering_beats_a_layer(rival: [Step], layers: [List<Route>], tune: Tune, end: Int) {
+  require is_fingering(rival, tune)
+  require are_layers(layers, tune), layers.size == tune.events.size + 1
+  require 0 <= end <= tune.events.size
   decreases end
   claim layers[end].size == 0 or any route in layers[end] { stands_in(route, rival, end) }
 
   if end > 0 {
-    no_fingering_beats_a_layer(rival, layers, events, instrument, reach, end - 1)
-    prove is_next_layer(layers[end - 1], layers[end], events, end - 1, instrument, reach)
-    prove is_faithful(rival[end - 1], events[end - 1], instrument, reach)
-    prove (rival[end - 1] is :play(_)) == is_played(events, end - 1, instrument)
-    prove (end > 1 and rival[end - 2] is :play(_)) == is_played(events, end - 2, instrument)
+    no_fingering_beats_a_layer(rival, layers, tune, end - 1)
+    prove is_next_layer(layers[end - 1], layers[end], tune, end - 1)
+    prove is_faithful(rival[end - 1], tune.events[end - 1], tune)
+    prove (rival[end - 1] is :play(_)) == is_played(tune, end - 1)
+    prove (end > 1 and rival[end - 2] is :play(_)) == is_played(tune, end - 2)
   }
 }
 
@@ -129,21 +99,18 @@ proof fn a_traced_fingering_costs_its_route(
   steps: [Step],
   choices: [Size],
   layers: [List<Route>],
-  events: [Event],
-  instrument: Instrument,
-  reach: Reach,
+  tune: Tune,
   end: Int,
 ) {
-  require is_fingering(steps, events, instrument, reach)
-  require are_layers(layers, events, instrument, reach),
-    is_traced(choices, layers, events, instrument)
+  require is_fingering(steps, tune)
+  require are_layers(layers, tune), is_traced(choices, layers, tune)
   require every at, step in steps {
     if step is :play(grip) {
       choices[at] < layers[at + 1].size and grip == layers[at + 1][choices[at]].grip
     }
   }
 
-  require 0 <= end <= events.size
+  require 0 <= end <= tune.events.size
   decreases end
   claim if layers[end].size == 0 {
     awkward_shifts(steps, end) == 0
@@ -154,10 +121,10 @@ proof fn a_traced_fingering_costs_its_route(
   }
 
   if end > 0 {
-    a_traced_fingering_costs_its_route(steps, choices, layers, events, instrument, reach, end - 1)
-    prove is_next_layer(layers[end - 1], layers[end], events, end - 1, instrument, reach)
+    a_traced_fingering_costs_its_route(steps, choices, layers, tune, end - 1)
+    prove is_next_layer(layers[end - 1], layers[end], tune, end - 1)
     prove if end > 1 {
-      leads_to(layers, events, instrument, end - 1, choices[end - 2], choices[end - 1])
+      leads_to(layers, tune, end - 1, choices[end - 2], choices[end - 1])
     }
   }
 }
