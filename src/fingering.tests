@@ -69,6 +69,19 @@ test "an awkward shift is put after a long note" {
   expect early[0] != early[1] and early[1] == early[2]
 }
 
+test "Soldier's Joy has no leap of over six frets" {
+  melody = """
+    F#4:1/2 G4 | A4 F#4 D4 F#4 A4 F#4 D4 F#4 | A4:1 D5 D5 C#5:1/2 B4 |
+    A4 F#4 D4 F#4 A4 F#4 D4 F#4 | G4:1 E4 E4 F#4:1/2 G4 |
+    A4 F#4 D4 F#4 A4 F#4 D4 F#4 | A4:1 D5 D5 E5:1/2 G5 | F#5 A5 F#5 D5 E5 G5 E5 C#5 | D5:1 D5 D5
+    """
+  held = search(tune_of(events_of(melody), banjo(), 4)).filter_map(step => {
+    if step is :play(grip) and not grip.is_open() { Int(grip.position) } else { none }
+  })
+
+  for at in 1..held.size { expect (held[at] - held[at - 1]).abs() <= 6 }
+}
+
 // A small random world, in which notes often have several places and sometimes have none.
 type SmallPitch = Int where 59 <= it <= 71
 type SmallNut = Int where 0 <= it <= 2
