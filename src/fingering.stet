@@ -3,7 +3,7 @@ part proofs/fewest_shifts
 
 import ./effort { Approach, Cost, grip_cost, move_cost }
 import ./hand { Grip, grips }
-import ./melody { Event }
+import ./melody { Event, ticks_per_beat }
 import ./tune { Tune }
 
 // What the player does for one event of the melody.
@@ -17,22 +17,51 @@ pub spec fn is_faithful(step: Step, event: Event, tune: Tune) -> Bool {
   }
 }
 
-// Whether the hand has to go straight from a pressed note to another position to play step `at`.
-// This is README.md's definition, and shares no code with the costs that the search adds up.
-pub spec fn is_awkward(steps: [Step], at: Int) -> Bool {
-  if not 1 <= at < steps.size { return false }
-  steps[at - 1] is :play(from)
-    and steps[at] is :play(to)
-    and from.fret > 0
-    and from.position != to.position
+// The hand's position at step `at`, or none if that isn't a pressed note.
+pub spec fn pressed_position(steps: [Step], at: Int) -> Int? {
+  if steps.get(at) is some(:play(grip)) and grip.fret > 0 { Int(grip.position) } else { none }
+}
+
+// The last pressed note before step `at`, or -1 if there's none.
+pub spec fn last_pressed(steps: [Step], at: Int) -> Int {
+  claim result == -1 or (0 <= result < at and pressed_position(steps, result) is not none)
+  claim every between in result + 1..at { pressed_position(steps, between) is none }
+
+  if at <= 0 { return -1 }
+  if pressed_position(steps, at - 1) is none { last_pressed(steps, at - 1) } else { at - 1 }
+}
+
+// How many frets the hand shifts to play step `at`. Only a pressed note has a shift.
+pub spec fn frets_shifted(steps: [Step], at: Int) -> Int {
+  from = pressed_position(steps, last_pressed(steps, at)) else return 0
+  to = pressed_position(steps, at) else return 0
+  (to - from).abs()
+}
+
+pub spec fn start_tick(tune: Tune, at: Int) -> Int {
+  tune.events[..max(0, min(at, tune.events.size))].sum(event => event.length)
+}
+
+// Whether there's a twentieth of a second for each fret, at the tune's own tempo, from the start of
+// step `from` to the start of step `to`.
+pub spec fn has_time(tune: Tune, from: Int, to: Int, frets: Int) -> Bool {
+  ticks = start_tick(tune, to) - start_tick(tune, from)
+  20 * 60 * ticks >= frets * tune.tempo * ticks_per_beat
+}
+
+// Whether the hand hasn't the time for its shift to step `at`. This is README.md's definition, and
+// shares no code with the costs that the search adds up.
+pub spec fn is_awkward(steps: [Step], tune: Tune, at: Int) -> Bool {
+  frets = frets_shifted(steps, at)
+  frets > 0 and not has_time(tune, last_pressed(steps, at) + 1, at, frets)
 }
 
 // How many of the steps before `end` take an awkward shift.
-pub spec fn awkward_shifts(steps: [Step], end: Int) -> Int {
+pub spec fn awkward_shifts(steps: [Step], tune: Tune, end: Int) -> Int {
   claim result >= 0
 
   if end <= 0 { return 0 }
-  awkward_shifts(steps, end - 1) + if is_awkward(steps, end - 1) { 1 } else { 0 }
+  awkward_shifts(steps, tune, end - 1) + if is_awkward(steps, tune, end - 1) { 1 } else { 0 }
 }
 
 pub spec fn is_fingering(steps: [Step], tune: Tune) -> Bool {
@@ -45,7 +74,7 @@ pub spec fn is_fingering(steps: [Step], tune: Tune) -> Bool {
 pub spec fn is_smoothest(steps: [Step], tune: Tune) -> Bool {
   every rival: List<Step> {
     if is_fingering(rival, tune) {
-      awkward_shifts(steps, steps.size) <= awkward_shifts(rival, rival.size)
+      awkward_shifts(steps, tune, steps.size) <= awkward_shifts(rival, tune, rival.size)
     }
   }
 }
@@ -66,7 +95,7 @@ pub fn search(tune: Tune) -> List<Step> {
   proof a_traced_fingering_costs_its_route(steps, choices, layers, tune, tune.events.size)
   prove every rival: List<Step> {
     if is_fingering(rival, tune) {
-      awkward_shifts(steps, tune.events.size) <= awkward_shifts(rival, tune.events.size)
+      awkward_shifts(steps, tune, tune.events.size) <= awkward_shifts(rival, tune, tune.events.size)
     }
   } by {
     no_fingering_beats_a_layer(rival, layers, tune, tune.events.size)

@@ -1,5 +1,5 @@
 import ./listening { level_at }
-import ./pieces { random_piece }
+import ./pieces { Piece, random_piece }
 import ./samples { one_string, open_g_banjo, score_of }
 
 fn sound_of(text: Str) -> List<F64> {
@@ -72,7 +72,7 @@ test "a tune can last 13 hours, and no longer" {
 
 test "the blocks add up to each voice played once, from its start to its end" {
   piece = random_piece(each(0..6), max_strings: 4, max_frets: 12, max_notes: 12)
-  performance = Performance(score_of(piece.text() + "r:1"), 700)
+  performance = Performance(score_of(Piece { ..piece, tempo: 100 }.text() + "r:1"), 700)
   var whole = List.filled(performance.sample_count, 0.0), mixed = List<F64>()
   for voice in performance.voices { voice.add_to(edit whole, 0) }
   performance.each_block(block => mixed.extend(block))

@@ -12,12 +12,14 @@ pub data Piece {
   frets: Int,
   steps: List<Int>,
   reach: Int,
+  tempo: Int = 100,
   melody: List<Written>,
 }
 
 const sharps: List<Text> = ["C", "C#", "D", "D#", "E", "F", "F#", "G", "G#", "A", "A#", "B"]
 const flats: List<Text> = ["C", "D♭", "D", "Eb", "Fb", "F", "G♭", "Abb", "Ab", "A", "Bb", "B"]
 const lengths: List<Text> = ["1/3", "1/2", "1/2", "1", "3/2", "2", "4", "1/64", "13/2240"]
+const tempos = [1, 60, 97, 100, 120, 240, 300, 600, 1200, 10_000]
 
 pub fn name_of(pitch: Int, names: [Text] = sharps) -> Text { "{names[pitch % 12]}{pitch / 12 - 1}" }
 
@@ -44,24 +46,46 @@ pub fn Piece.frets_for(self, pitch: Int?) -> List<Int> {
   found
 }
 
-// Tries every string, fret and hand position for every note, so it's only for short melodies.
-pub fn Piece.fewest_awkward_shifts(self) -> Int {
-  @fewest_after(none, @melody.map(written => @frets_for(written.pitch)))
+// Each length that these tests use is a whole number of these parts of a beat.
+const parts_per_beat = 6720
+
+fn Written.parts(self) -> Int {
+  (above, below) = @beats.cut('/')
+  (some(count), some(share)) = (above.to_int(), (below else "1").to_int()) else panic("a fraction")
+  count * parts_per_beat / share
 }
 
-// `notes` has the frets of each note that's left. `held_at` is the hand's position if the previous
-// note was a pressed one.
-fn Piece.fewest_after(self, held_at: Int?, notes: [List<Int>]) -> Int {
-  frets = notes.first() else return 0
+// Whether the notes and rests from `first` up to `end` last a twentieth of a second for each fret.
+pub fn Piece.has_time(self, first: Int, end: Int, frets: Int) -> Bool {
+  parts = @melody[first..end].sum(written => written.parts())
+  parts * 60 * 20 >= frets.abs() * parts_per_beat * @tempo
+}
+
+// A pressed note's place in the melody, and the hand's position for it.
+pub data Held { at: Int, position: Int }
+
+pub fn Piece.is_awkward(self, from: Held?, to: Held) -> Bool {
+  from is some(last) and not @has_time(last.at + 1, to.at, to.position - last.position)
+}
+
+// Tries every string, fret and hand position for every note, so it's only for short melodies.
+pub fn Piece.fewest_awkward_shifts(self) -> Int {
+  @fewest_from(0, none, @melody.map(written => @frets_for(written.pitch)))
+}
+
+// `notes` has the frets of each note, and `last` is the last one that was pressed.
+fn Piece.fewest_from(self, at: Int, last: Held?, notes: [List<Int>]) -> Int {
+  frets = notes.get(at) else return 0
   var counts = List<Int>()
-  if frets.has(0) { counts.push(@fewest_after(none, notes[1..])) }
+  if frets.has(0) { counts.push(@fewest_from(at + 1, last, notes)) }
   for position in 1..=@frets {
     if not frets.any(fret => position <= fret < position + @reach) { continue }
-    shifts = if held_at is none or held_at == position { 0 } else { 1 }
-    counts.push(shifts + @fewest_after(position, notes[1..]))
+    held = Held { at, position }
+    shifts = if @is_awkward(last, held) { 1 } else { 0 }
+    counts.push(shifts + @fewest_from(at + 1, held, notes))
   }
 
-  counts.min() else @fewest_after(none, notes[1..])
+  counts.min() else @fewest_from(at + 1, last, notes)
 }
 
 // The tune's file. Bar n is on line n + 4.
@@ -72,7 +96,8 @@ pub fn Piece.text(self) -> Text {
     bar.map(each => "{if each.pitch is none { "r" } else { each.name }}:{each.beats}").join(" ")
   })
 
-  "strings: {tuning}\nfrets: {@frets}\nsteps: {steps}\nreach: {@reach}\n{bars.join(" |\n")}\n"
+  neck = "strings: {tuning}\nfrets: {@frets}\nsteps: {steps}"
+  "{neck}\nreach: {@reach}\n{bars.join(" |\n")}\ntempo: {@tempo}\n"
 }
 
 // Most of its notes are somewhere on the neck, and so it usually needs several shifts.
@@ -106,7 +131,21 @@ pub fn random_piece(seed: Int, max_strings: Int, max_frets: Int, max_notes: Int)
     if rng.chance(0.2) { bar += 1 }
   }
 
+  piece.tempo = tempos[rng.below(tempos.size)]
   piece
+}
+
+// Gives half the notes the pitch of an open string, so that a shift often has several in which to
+// travel, and how long it has depends on which of them are pressed.
+pub fn Piece.with_open_strings(take self, seed: Int) -> Piece {
+  var rng = random.new(seed)
+  for edit written in @melody {
+    if rng.chance(0.5) { continue }
+    pitch = @strings[rng.below(@strings.size)].open
+    written = Written { ..written, pitch, name: name_of(pitch) }
+  }
+
+  self
 }
 
 fn random_pitch(edit rng: random.Rng, piece: Piece) -> Int {

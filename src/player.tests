@@ -1,5 +1,5 @@
 // What a player reads off the tablature, in print or in the picture, and what she needs of it.
-import ./pieces { Piece, name_of }
+import ./pieces { Held, Piece, name_of }
 import ./score { Score }
 
 // `hand` is the last position that the row has shown.
@@ -21,7 +21,7 @@ pub fn expect_faithful(reading: Reading, piece: Piece, score: Score) {
   expect reading.marks.map(mark => mark.action) == actions_of(score)
   expect reading.sentences.has(heading_of(piece))
   expect_playable(reading.marks, piece)
-  expect_shifts_shown(reading)
+  expect_shifts_shown(reading, piece)
   expect reading.sentences.filter(line => line.starts_with("? ")) == complaints_about(piece)
 }
 
@@ -31,7 +31,8 @@ fn heading_of(piece: Piece) -> Text {
   })
 
   reach = piece.reach.with_noun("fret", "frets")
-  "Tuned {tuning.join(" ")}, for a reach of {reach}, at 100 beats a minute."
+  tempo = piece.tempo.with_noun("beat", "beats")
+  "Tuned {tuning.join(" ")}, for a reach of {reach}, at {tempo} a minute."
 }
 
 fn actions_of(score: Score) -> List<Action> {
@@ -64,20 +65,18 @@ fn expect_playable(marks: [Mark], piece: Piece) {
   }
 }
 
-// A ! is wherever the hand leaves one pressed note for the next, and the summary adds them up.
-fn expect_shifts_shown(reading: Reading) {
-  var hand: Int? = none, was_pressing = false, shifts = 0
-  for mark in reading.marks {
+// A ! is wherever the hand hasn't the time to reach a pressed note, and the summary adds them up.
+fn expect_shifts_shown(reading: Reading, piece: Piece) {
+  var last: Held? = none, shifts = 0
+  for at, mark in reading.marks {
     if mark.action is :press(press) {
-      has_moved = hand is not none and hand != press.hand
-      expect mark.is_awkward == (has_moved and was_pressing)
-      if has_moved { shifts += 1 }
-      hand = press.hand
+      held = Held { at, position: press.hand }
+      expect mark.is_awkward == piece.is_awkward(last, held)
+      if last is some(from) and from.position != press.hand { shifts += 1 }
+      last = held
     } else {
       expect not mark.is_awkward
     }
-
-    was_pressing = mark.action is :press(_)
   }
 
   notes = reading.marks.count(mark => mark.action != :rest).with_noun("note", "notes")

@@ -1,6 +1,8 @@
 // A tune with its fingering. Everything that's printed, drawn or played is made from a Score.
 import ./effort { Approach, Shift, shift_between }
-import ./fingering { Step, awkward_shifts, is_awkward, is_faithful, is_smoothest, search }
+import ./fingering {
+  Step, awkward_shifts, frets_shifted, is_awkward, is_faithful, is_smoothest, search,
+}
 import ./hand { Grip }
 import ./instrument { Instrument }
 import ./melody { Event }
@@ -33,7 +35,7 @@ pub type Score {
   // that shift is marked as awkward.
   claim every at, end in @ring_ends {
     if end < @steps.size and @steps[at] is :play(held) and @steps[end] is :play(next) {
-      held.fret == 0 or held.position == next.position or is_awkward(@steps, end)
+      held.fret == 0 or held.position == next.position or is_awkward(@steps, @tune, end)
     }
   }
   // Notes that sound at once are on different strings, and one hand can hold them, in one
@@ -55,8 +57,9 @@ pub fn Score.new(take tune: Tune) -> Score {
 // How the hand arrives at each step.
 pub fn Score.shifts(self) -> List<Shift> {
   claim result.size == @steps.size
-  claim every at, shift in result { (shift == :awkward) == is_awkward(@steps, at) }
-  claim result.count(shift => shift == :awkward) == awkward_shifts(@steps, @steps.size)
+  claim every at, shift in result { (shift == :stay) == (frets_shifted(@steps, at) == 0) }
+  claim every at, shift in result { (shift == :awkward) == is_awkward(@steps, @tune, at) }
+  claim result.count(shift => shift == :awkward) == awkward_shifts(@steps, @tune, @steps.size)
 
   var shifts = List<Shift>(), previous: Grip? = none, approach = Approach.after_silence
   for at, step in @steps {
@@ -82,7 +85,7 @@ pub fn Score.shifts(self) -> List<Shift> {
 // Two lines that say what the fingering is for, and how hard it is.
 pub fn Score.summary(self) -> List<Text> {
   claim result.size == 2
-  claim result[1].ends_with(", {awkward_shifts(@steps, @steps.size)} awkward.")
+  claim result[1].ends_with(", {awkward_shifts(@steps, @tune, @steps.size)} awkward.")
 
   tuning = @tune.instrument.strings.reversed().map(string => {
     if string.nut == 0 { string.open.name } else { "{string.open.name}@{string.nut}" }

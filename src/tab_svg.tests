@@ -191,7 +191,7 @@ fn read_picture(svg: Str) -> Reading {
 }
 
 test "every row can be played as it's drawn, on any instrument and with any reach" (seed: u32) {
-  piece = any_piece(seed)
+  piece = each(any_piece(seed), any_piece(seed).with_open_strings(seed))
   score = score_of(piece.text())
   expect_faithful(read_picture(render(score)), piece, score)
 }

@@ -1,4 +1,4 @@
-import ./pieces { any_piece, random_piece }
+import ./pieces { Piece, any_piece, random_piece }
 import ./player { Action, Mark, Press, Reading, expect_faithful }
 import ./samples { note, open_g_banjo, score_of }
 
@@ -104,7 +104,7 @@ fn read_page(tab: Str) -> Reading {
 }
 
 test "every row can be played as it's printed, on any instrument and with any reach" (seed: u32) {
-  piece = any_piece(seed)
+  piece = each(any_piece(seed), any_piece(seed).with_open_strings(seed))
   score = score_of(piece.text())
   expect_faithful(read_page(render(score)), piece, score)
 }
@@ -123,6 +123,18 @@ test "the printed count and ! marks are the fewest that brute force finds, on an
 
   // The comparison would show little if these pieces seldom needed a shift.
   expect shifting > 150 and shifting_on_wide_frets > 60
+}
+
+test "so are those of tunes with many open strings, where the tempo decides" {
+  var hurried = 0
+  for seed in 0..1500 {
+    piece = random_piece(seed, max_strings: 3, max_frets: 20, max_notes: 8).with_open_strings(seed)
+    fewest = piece.fewest_awkward_shifts()
+    expect read_page(render(score_of(piece.text()))).marks.count(mark => mark.is_awkward) == fewest
+    if fewest > 0 and fewest > Piece { ..piece, tempo: 1 }.fewest_awkward_shifts() { hurried += 1 }
+  }
+
+  expect hurried > 100
 }
 
 test "awkward shifts past fret 99 don't run together" {

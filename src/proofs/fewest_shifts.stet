@@ -72,9 +72,9 @@ spec fn is_traced(choices: [Size], layers: [List<Route>], tune: Tune) -> Bool {
 
 // Whether the route leaves the hand where the rival's first `end` steps do, with no more awkward
 // shifts.
-spec fn stands_in(route: Route, rival: [Step], end: Int) -> Bool {
+spec fn stands_in(route: Route, rival: [Step], tune: Tune, end: Int) -> Bool {
   if not 1 <= end <= rival.size { return false }
-  if route.cost.awkward_shifts > awkward_shifts(rival, end) { return false }
+  if route.cost.awkward_shifts > awkward_shifts(rival, tune, end) { return false }
   :play(grip) = rival[end - 1] else return true
   route.grip.fret == grip.fret and route.grip.position == grip.position
 }
@@ -84,7 +84,7 @@ proof fn no_fingering_beats_a_layer(rival: [Step], layers: [List<Route>], tune: 
   require are_layers(layers, tune), layers.size == tune.events.size + 1
   require 0 <= end <= tune.events.size
   decreases end
-  claim layers[end].size == 0 or any route in layers[end] { stands_in(route, rival, end) }
+  claim layers[end].size == 0 or any route in layers[end] { stands_in(route, rival, tune, end) }
 
   if end > 0 {
     no_fingering_beats_a_layer(rival, layers, tune, end - 1)
@@ -113,9 +113,9 @@ proof fn a_traced_fingering_costs_its_route(
   require 0 <= end <= tune.events.size
   decreases end
   claim if layers[end].size == 0 {
-    awkward_shifts(steps, end) == 0
+    awkward_shifts(steps, tune, end) == 0
   } else if choices[end - 1] < layers[end].size {
-    awkward_shifts(steps, end) == layers[end][choices[end - 1]].cost.awkward_shifts
+    awkward_shifts(steps, tune, end) == layers[end][choices[end - 1]].cost.awkward_shifts
   } else {
     true
   }
