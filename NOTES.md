@@ -4,7 +4,6 @@
 - **What does a rest do to ringing strings?** The spec says that strings ring until they're "reused or released". A rest is taken as a release of every string, open ones too, so it's silent. To let strings ring through a pause, write a longer note.
 - **Does an unplayable note stop the run?** Here it doesn't. The note is named, keeps its time and is left silent, the files are still written, and the exit code is 1.
 - **In what unit is reach?** It's a count of frets, from the index finger's to the little finger's, both included. It's the same all along the neck, though real frets get closer together.
-- **How long does the hand need for an easy shift?** Any open string, rest or unplayable note counts as long enough, however short it is and however far the hand goes. The hand leaves as the last of those begins. The alternative is a least time for each fret of travel.
 - **Is `##F4` a comment?** Here it is, since what follows its first `#` isn't a note's name. So are `#F`, which has no octave, and `#B#9`, which is past the highest pitch. Someone who meant those as notes loses the rest of that line with no message, in spite of rule 7. The alternative is to refuse a name after any number of `#`, and so a heading such as `##A1` too.
 - **Should the sound or the picture go to a pipe?** Here they go to files, and a pipe is refused with exit code 3. `--svg /dev/stdout` works, but the text follows the picture. The alternative is to allow pipes, and leave out the text when standard output is taken.
 - **Are there chords?** The spec says "melody", so notes are plucked one at a time. They overlap only by ringing.
@@ -15,7 +14,7 @@
 3. I'm never asked to stretch further than my reach, counting the fingers that still hold earlier notes, or to cross my fingers.
 4. A string sounds only one note at a time.
 5. A note rings until its string is plucked again or released, and no longer.
-6. No other fingering of my tune has fewer awkward shifts.
+6. A shift is marked awkward exactly when my hand hasn't the time for it, and no other fingering has fewer of those.
 7. A note or a string that I wrote with its sharp first is never dropped without a word.
 
 ## Other rules
@@ -24,7 +23,7 @@
 - Strings that still ring after the last note get three more seconds of sound.
 - The first note of each bar is plucked a little harder. Bars needn't be equally long.
 - The loudest moment of every WAV file has the same level.
-- Among fingerings with equally few awkward shifts, it prefers open strings, low frets, strong fingers and few other shifts, and avoids pressing a short string.
+- Among fingerings with equally few awkward shifts, it prefers open strings, low frets, strong fingers and few other shifts, and avoids pressing a short string. In a run of notes that are each shorter than a twentieth of a second, and could be open or pressed, it may miss the very best by those preferences.
 - The fingers spread evenly over the reach. Each can tuck back as far as the previous finger's fret. There are no barres, and the thumb presses nothing.
 - Each row of tablature gives the hand's position again, so that she can start from any row.
 - Frets are numbered in order along the neck. So the first fret of a string that starts at fret 5 is 6, and a dulcimer's "6+" fret would be 7.

@@ -24,18 +24,18 @@ And the command prints:
     bar 1
     note     G3  A3  B3  C4  D4  E4  F#4 G4    A4    B4    D5    rest
     beats    1/2 1/2 1/2 1/2 1/2 1/2 1/2 1/2   1     1     1     1
-    1 D4   |-----------------0---2---4-------|-------------12----------|
-    2 C4   |-------------0-------------------|-9-----11----------------|
-    3 G3   |-0---2---4-----------------------|-------------------------|
-    4 D3   |---------------------------------|-------------------------|
+    1 D4   |-----------------0---------------|-------------12----------|
+    2 C4   |-------------0-------4---6-------|-9-----11----------------|
+    3 G3   |-0-------4-----------------------|-------------------------|
+    4 D3   |-----7---------------------------|-------------------------|
     5 G4   |-----------------------------0---|-------------------------|
-    finger       1   3           1   3         1     3     4
-    hand         2                             9
+    finger       4   1           1   3         1     3     4
+    hand         4                             9
 
     finger: 1 is the index finger, 4 the little one.
     hand: the fret under the index finger. A ! marks an awkward shift.
 
-A shift is *awkward* when the hand has to go straight from a pressed note to another position, with no open string or silence to travel in.
+A *shift* takes the hand from one pressed note's position to the next pressed note's, and is shown under that next note. The hand needs a twentieth of a second for each fret, and travels during the open strings, rests and unplayable notes in between. If those are too short, at the tune's own tempo, the shift is *awkward*. So `--speed` changes no fingering and no mark.
 
 ## Writing a tune
 | Setting | Meaning |
@@ -52,13 +52,13 @@ The other lines are the melody, with spaces between its words. `C4` is middle C,
 A note that the instrument doesn't have is named on standard error, marked `?` in the tablature and left silent. The exit code is then 1. It's 2 for a mistake in the tune or the command, and 3 if the output couldn't be written. A pipe that closes early, as with `| head`, gives 141.
 
 ## How sure it is
-**Proved,** for any instrument, reach and melody, once the tune has been read. Most of the claims are in src/score.stet.
+**Proved,** for any instrument, reach, tempo and melody, once the tune has been read. Most of the claims are in src/score.stet.
 - Each chosen string and fret exists, and gives exactly the written pitch. Each fret is as far above the one before it as `steps:` says.
 - A note is left unplayed only if no string and fret has its pitch. Each such note gets one message, in order, which begins with its name, bar and line. No other note gets one.
 - Each pressed note is within the reach of the hand's position. Pressed notes that ring together are held from one position, by different fingers that don't cross, and span no more than the reach.
 - Two notes that ring together are never on the same string.
 - A note rings until the first later note or rest that stops it by the rules in NOTES.md, and no longer. So nothing rings into a rest, an open string is never cut off by another string, and a fret is held right up to a note in another position only if that shift is awkward.
-- No other choice of strings, frets, fingers and positions within the reach has fewer awkward shifts (src/proofs/fewest_shifts.stet). The summary gives their true number.
+- No other choice of strings, frets, fingers and positions within the reach has fewer awkward shifts (src/proofs/fewest_shifts.stet). A shift is called awkward exactly when the hand hasn't the time for it, and the summary gives the true number of those.
 - The sound is planned as one voice for each played note, with its written pitch and its string. A voice starts at the sample nearest to its note's time, and if a later note or rest stops it, ends at the sample nearest to that one's. Any other ends three seconds after the tune, and the planned sound is long enough for them all. Two voices on one string never overlap (src/performance.stet).
 - Before any output is written, as many messages have been issued as there are unplayable notes. A run that exits with 2 has saved nothing (src/main.stet).
 
@@ -66,9 +66,9 @@ The proofs stop there, before anything is laid out on a page or turned into samp
 
 **Only tested:**
 - Reading the tune: its settings, lengths, bars, lines and comments, every spelling of every note, and that a sharp written first is refused.
-- That the text and the picture show the chosen fingering. On random instruments, reaches and melodies, the tests read back each note's name, length, bar, string, fret, finger, hand position and `!`, and the picture's bands of ringing. They check these against the fingering, and against a separate model of the instrument. On short melodies, they also compare the printed count and `!` marks with a brute-force search.
+- That the text and the picture show the chosen fingering. On random instruments, reaches, tempos and melodies, the tests read back each note's name, length, bar, string, fret, finger, hand position and `!`, and the picture's bands of ringing. They check these against the fingering, and against a separate model of the instrument. On short melodies, they also compare the printed count and `!` marks with a brute-force search.
 - The reason that a message gives, and that each message reaches the page and standard error.
-- Which fingering is chosen among those with equally few awkward shifts, on a few examples.
+- Which fingering is chosen among those with equally few awkward shifts, on a few examples, and against a brute-force search on short melodies.
 - The samples: that each voice is in tune and silent outside its time, how it's damped, the mix and the WAV file. Only a sound of over 13 hours is refused.
 - That the picture's heading fits the page, by an estimate of its letters' widths.
 - Which exit code a run gets, and that `--svg` and `--wav` don't replace a tune.

@@ -1,7 +1,8 @@
 // How hard a fingering is to play. The weights are a matter of taste, and no rule depends on them.
 import ./hand { Grip, home_offset, Reach }
-import ./instrument { Instrument }
+import ./instrument { Fret, Instrument }
 import ./melody { Length, ticks_per_beat }
+import ./tune { Tempo }
 
 // Costs compare field by field, so no saving in effort is worth one more awkward shift.
 pub data Cost { awkward_shifts: Int = 0, effort: Int = 0 }
@@ -17,11 +18,18 @@ pub type Approach = straight_after(Length) | after_silence
 
 pub type Shift = stay | easy | awkward
 
-// A shift is awkward when the hand has to leave a pressed note and land in time for the next one.
-// During an open string or a silence, the hand is free to travel.
-pub fn shift_between(from: Grip, to: Grip, approach: Approach) -> Shift {
+const frets_per_minute = 20 * 60  // How fast the hand travels.
+
+// The fewest whole ticks in which the hand can go this far. Every length is a whole number of
+// ticks, so a comparison with this is exact.
+pub fn travel_ticks(frets: Fret, tempo: Tempo) -> Int {
+  (frets * tempo * ticks_per_beat).ceil_div(frets_per_minute)
+}
+
+// `free_ticks` is the time between two pressed notes, in which the hand is free to travel.
+pub fn shift_between(from: Grip, to: Grip, free_ticks: Int, tempo: Tempo) -> Shift {
   if from.position == to.position { return :stay }
-  if from.is_open() or approach is :after_silence { :easy } else { :awkward }
+  if free_ticks >= travel_ticks(from.frets_to(to), tempo) { :easy } else { :awkward }
 }
 
 // Indexed by finger. Each is weaker than the one before it.
@@ -42,16 +50,12 @@ pub fn grip_cost(grip: Grip, instrument: Instrument, reach: Reach) -> Cost {
   Cost { effort }
 }
 
-pub fn move_cost(from: Grip, to: Grip, approach: Approach) -> Cost {
-  shift = shift_between(from, to, approach)
+pub fn move_cost(from: Grip, to: Grip, approach: Approach, shift: Shift) -> Cost {
   var effort = (to.string - from.string).abs()
   if shift != :stay {
     // Distance matters little when there's time to travel.
-    distance = (to.position - from.position).abs()
+    distance = Int(from.frets_to(to))
     effort += shift_effort + if shift == :awkward { 2 * distance } else { distance / 2 }
-
-    // The hand waits to move until it has a note to press, so that held notes ring for longer.
-    if to.is_open() { effort += 1 }
   }
 
   if approach is :straight_after(length) {

@@ -1,10 +1,11 @@
 import random
+import ./effort { Shift }
 import ./hand { Reach }
 import ./instrument { Instrument, String, fret_semitones }
 import ./melody { ticks_per_beat }
-import ./pieces { Course, Piece, Written }
+import ./pieces { Course, Held, Piece, Written, random_piece }
 import ./pitch { Note }
-import ./samples { banjo, events_of, string }
+import ./samples { banjo, events_of, score_of, string }
 
 fn tune_of(events: [Event], instrument: Instrument, reach: Reach) -> Tune {
   Tune { title: "", instrument, reach, tempo: 100, events }
@@ -38,7 +39,8 @@ test "a repeated note keeps its finger" {
 }
 
 test "the hand comes back down the neck when it has time" {
-  expect fingered("C6 r A3").ends_with("r 3/2/1")
+  expect fingered("C6 r:2 A3").ends_with("r 3/2/1")
+  expect fingered("C6 r:1 A3").ends_with("r 4/7/1")
 }
 
 test "the short string is pressed only when that helps" {
@@ -150,4 +152,62 @@ test "nor on melodies that leap about" {
   }
 
   expect shifting > 150
+}
+
+// What step `at` adds to the cost of those before it. Its shift comes from the tests' model.
+fn step_cost(steps: [Step], at: Int, piece: Piece, tune: Tune) -> Cost {
+  :play(grip) = steps[at] else return Cost {}
+  var from: Grip? = none, last: Held? = none
+  for earlier, step in steps[..at] {
+    :play(played) = step else continue
+    if not played.is_open() { last = Held { at: earlier, position: played.position } }
+    from = Grip { ..played, position: last?.position else 1 }
+  }
+
+  own_cost = grip_cost(grip, tune.instrument, tune.reach)
+  previous = from else return own_cost
+  var shift = Shift.stay, approach = Approach.after_silence
+  if steps[at - 1] is :play(_) { approach = :straight_after(tune.events[at - 1].length) }
+  if not grip.is_open() and last is some(held) and held.position != grip.position {
+    shift = if piece.is_awkward(held, Held { at, position: grip.position }) {
+      :awkward
+    } else {
+      :easy
+    }
+  }
+
+  own_cost.plus(move_cost(previous, grip, approach, shift))
+}
+
+// Tries every way to go on from `steps`, by the steps that each event has in `options`.
+fn least_cost(edit steps: List<Step>, options: [List<Step>], piece: Piece, tune: Tune) -> Cost {
+  ways = options.get(steps.size) else return Cost {}
+  var costs = List<Cost>()
+  for step in ways {
+    steps.push(step)
+    cost = step_cost(steps, steps.size - 1, piece, tune)
+    costs.push(cost.plus(least_cost(edit steps, options, piece, tune)))
+    _ = steps.pop()
+  }
+
+  costs.min() else panic("each event has a step")
+}
+
+test "of the fingerings with the fewest awkward shifts, it takes one of least effort" {
+  for seed in 0..600 {
+    drawn = random_piece(seed, max_strings: 3, max_frets: 16, max_notes: 6).with_open_strings(seed)
+    piece = Piece { ..drawn, reach: 1 + seed % 3 }
+    score = score_of(piece.text())
+    options = score.tune.events.map(event => {
+      all = grips_for(event, score.tune) else return List.filled(1, Step.rest)
+      all.filter(grip => not grip.is_open() or grip.position == 1).map(grip => Step.play(grip))
+    })
+
+    var cost = Cost {}, steps = List<Step>()
+    for at in 0..score.steps.size {
+      cost = cost.plus(step_cost(score.steps, at, piece, score.tune))
+    }
+
+    expect cost == least_cost(edit steps, options, piece, score.tune)
+  }
 }

@@ -8,11 +8,14 @@ pub type Reach = Int where 1 <= it <= 119
 // 1 is the index finger and 4 the little finger. An open string has 0.
 pub type Finger = Int where 0 <= it <= 4
 
-// One way to play a note. `position` is the fret under the index finger. The hand is somewhere
-// even while an open string is played.
+// One way to play a note. `position` is the fret under the index finger. For an open string it's
+// only of use to the search, as the position that the hand will set off from.
 pub data Grip { pitch: Pitch, string: Size, fret: Fret, finger: Finger, position: Fret }
 
 pub fn Grip.is_open(self) -> Bool { @fret == 0 }
+
+// How far the hand has to go.
+pub fn Grip.frets_to(self, other: Grip) -> Fret { (other.position - @position).abs() }
 
 // An open string takes no finger. Any other note takes one, within the frets that the hand covers.
 pub spec fn Grip.is_within(self, reach: Int) -> Bool {

@@ -1,7 +1,8 @@
 // A tune with its fingering. Everything that's printed, drawn or played is made from a Score.
-import ./effort { Approach, Shift, shift_between }
+import ./effort { Shift, shift_between }
 import ./fingering {
-  Step, awkward_shifts, frets_shifted, is_awkward, is_faithful, is_smoothest, search,
+  Step, awkward_shifts, frets_shifted, is_awkward, is_faithful, is_smoothest, last_pressed,
+  pressed_position, search, start_tick,
 }
 import ./hand { Grip }
 import ./instrument { Instrument }
@@ -35,7 +36,10 @@ pub type Score {
   // that shift is marked as awkward.
   claim every at, end in @ring_ends {
     if end < @steps.size and @steps[at] is :play(held) and @steps[end] is :play(next) {
-      held.fret == 0 or held.position == next.position or is_awkward(@steps, @tune, end)
+      held.fret == 0
+        or next.fret == 0
+        or held.position == next.position
+        or is_awkward(@steps, @tune, end)
     }
   }
   // Notes that sound at once are on different strings, and one hand can hold them, in one
@@ -61,21 +65,21 @@ pub fn Score.shifts(self) -> List<Shift> {
   claim every at, shift in result { (shift == :awkward) == is_awkward(@steps, @tune, at) }
   claim result.count(shift => shift == :awkward) == awkward_shifts(@steps, @tune, @steps.size)
 
-  var shifts = List<Shift>(), previous: Grip? = none, approach = Approach.after_silence
+  var shifts = List<Shift>(), pressed: Grip? = none, free_ticks = 0
   for at, step in @steps {
-    invariant if at > 0 and @steps[at - 1] is :play(last) {
-      previous == last and approach is :straight_after(_)
-    } else {
-      approach is :after_silence
-    }
+    invariant pressed.map(grip => Int(grip.position))
+      == pressed_position(@steps, last_pressed(@steps, at))
+    invariant free_ticks == start_tick(@tune, at) - start_tick(@tune, last_pressed(@steps, at) + 1)
 
-    if step is :play(grip) {
-      shifts.push(previous.map(from => shift_between(from, grip, approach)) else :stay)
-      previous = grip
-      approach = :straight_after(@tune.events[at].length)
+    if step is :play(grip) and not grip.is_open() {
+      shifts.push(
+        pressed.map(from => shift_between(from, grip, free_ticks, @tune.tempo)) else :stay
+      )
+      pressed = grip
+      free_ticks = 0
     } else {
       shifts.push(:stay)
-      approach = :after_silence
+      free_ticks += @tune.events[at].length
     }
   }
 

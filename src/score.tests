@@ -1,12 +1,20 @@
 import ./samples { one_string, open_g_banjo, score_of }
 
-test "a shift is easy after an open string or a silence, and awkward after a pressed note" {
+test "a shift is easy after a beat of an open string or silence, and awkward after a pressed note" {
   score = score_of(one_string + "C#4 A4 C4 C#4 r A4 B3 C#4")
   expect score.shifts() == [:stay, :awkward, :stay, :easy, :stay, :easy, :stay, :easy]
   expect score.summary() == [
     "Tuned C4, for a reach of 4 frets, at 100 beats a minute.",
     "7 notes, 4 shifts of the hand, 1 awkward.",
   ]
+}
+
+test "a shift's time is compared exactly" {
+  // At this tempo, one fret takes 1,629.6 ticks, and five frets take just 8,148.
+  (note, enough) = each(("D4", 1630), ("F#4", 8148))
+  ticks = each(enough - 1, enough)
+  score = score_of("strings: C4\nfrets: 12\nreach: 1\ntempo: 97\nC#4 C4:{ticks}/20160 {note}")
+  expect score.shifts() == [:stay, :stay, if ticks == enough { :easy } else { :awkward }]
 }
 
 test "every unplayable note is named as it was written" {
@@ -33,7 +41,7 @@ test "the summary has the tune's own tempo" {
 
 test "a finger lets go in time for the hand to travel in an easy shift" {
   // E3 is only at fret 2, and C6 only at fret 22. G3 is an open string, and C3 can't be played.
-  score = score_of(open_g_banjo + "E3 {each("G3", "C3")} C6")
+  score = score_of(open_g_banjo + "E3 {each("G3", "C3")}:2 C6")
   expect score.shifts() == [:stay, :stay, :easy]
   expect score.ring_ends[0] == 1
 }

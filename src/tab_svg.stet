@@ -209,9 +209,7 @@ fn draw_hand(edit parts: List<Html>, score: Score, staff: Staff, shifts: [Shift]
   for at in staff.row.first..staff.row.end {
     :play(grip) = score.steps[at] else continue
     if grip.is_open() { continue }
-
-    // The hand may have moved at an open string, and then this note has no shift of its own.
-    if stays.last()?.position != grip.position or shifts[at] != :stay {
+    if stays.last()?.position != grip.position {
       stays.push(Stay { position: grip.position, shift: shifts[at], first: at, last: at })
     }
 

@@ -40,8 +40,7 @@ test "an awkward shift is marked" {
   expect elements(svg, "bracket stay").size == 1 and elements(svg, "bracket awkward").size == 1
 }
 
-// Today's weights always move the hand at a pressed note, but no rule may depend on them.
-test "a new position gets a new bracket, even if the hand moved at an open string" {
+test "a new position gets a new bracket, whether or not it's given a shift" {
   score = score_of(one_string + "C#4 C4 A4")
   staff = Staff { row: Row { first: 0, end: 3 }, top: 0, bottom: 0, edges: [0, 50, 100, 150] }
   var parts = List<Html>()

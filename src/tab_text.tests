@@ -127,7 +127,7 @@ test "the printed count and ! marks are the fewest that brute force finds, on an
 
 test "so are those of tunes with many open strings, where the tempo decides" {
   var hurried = 0
-  for seed in 0..1500 {
+  for seed in 0..2000 {
     piece = random_piece(seed, max_strings: 3, max_frets: 20, max_notes: 8).with_open_strings(seed)
     fewest = piece.fewest_awkward_shifts()
     expect read_page(render(score_of(piece.text()))).marks.count(mark => mark.is_awkward) == fewest

@@ -13,3 +13,14 @@ test "$(grep -c 'class="fret on' long.svg)" -eq 20000
 
 # Ten minutes and three seconds of 16-bit samples, after the header.
 test "$(wc -c < long.wav)" -eq $((44 + 603 * 44100 * 2))
+
+# Any G4 here may be open or pressed, so the hand may have been free for any number of notes. The
+# search mustn't keep a route for each, which would take minutes and many gigabytes.
+{
+  printf 'strings: G4@5 D3 G3 B3 D4\nfrets: 22\nreach: 4\ntempo: 1000\nE3:1/64\n'
+  yes 'D4 G4 |' | head -n 10000
+  echo C6
+} > trill.txt
+
+timeout 60 "$PROGRAM" trill.txt > tab
+grep -q '^20,002 notes, .*, 0 awkward' tab
