@@ -1,6 +1,6 @@
 import ./listening { level_at }
 import ./pieces { Piece, random_piece }
-import ./samples { one_string, open_g_banjo, score_of }
+import ./samples { leap, one_string, open_g_banjo, score_of }
 
 fn sound_of(text: Str) -> List<F64> {
   var samples = List<F64>()
@@ -37,6 +37,13 @@ test "a pressed note rings until the hand leaves" {
   samples = sound_of(quick_banjo + "E3 B3 B3 C6 r")
   expect level_in_beat(samples, 1, 164.81) > 0.1
   expect level_in_beat(samples, 2, 164.81) < 0.002
+}
+
+test "it stops when the hand sets off, at any practice speed" {
+  (tempo, half_beats) = each((60, 4), (120, 3), (240, 2))
+  speed = each(50, 100)
+  voices = Performance(score_of(leap + "tempo: {tempo}"), speed).voices
+  expect voices[0].end == half_beats * 30 * 44_100 * 100 / (tempo * speed)
 }
 
 test "an unplayable note makes no sound, in any octave" {

@@ -27,4 +27,7 @@ pub fn events_of(text: Str) -> List<Event> {
 pub const one_string = "strings: C4\nfrets: 12\nreach: 4\n"
 pub const open_g_banjo = "strings: G4@5 D3 G3 B3 D4\nfrets: 22\nreach: 4\n"
 
+// The hand has to go ten frets, and has three open strings in which to do it.
+pub const leap = "strings: D3 G3 B3 D4\nfrets: 12\nreach: 1\nE3:1 G3:1/2 B3 G3 D5:1\n"
+
 pub fn score_of(text: Str) -> Score { Score(tune.parse(text)) }

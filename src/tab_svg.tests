@@ -1,6 +1,6 @@
 import ./pieces { any_piece }
 import ./player { Action, Mark, Press, Reading, expect_faithful }
-import ./samples { one_string, open_g_banjo, score_of }
+import ./samples { leap, one_string, open_g_banjo, score_of }
 
 fn elements(svg: Str, class: Str) -> List<Text> {
   svg.replace("'", "\"")
@@ -216,4 +216,11 @@ test "under each note, there's one band on each string that rings, and no other"
   }
 
   expect bands_drawn(render(score)) == ringing.map(bands => bands.sorted())
+}
+
+test "a pressed note's band ends where the hand sets off" {
+  (tempo, notes, mark) = each((60, 3, "easy"), (120, 2, "easy"), (240, 1, "awkward"))
+  svg = render(score_of(leap + "tempo: {tempo}"))
+  expect bands_drawn(svg).count(bands => bands.any(band => band.0 == 3)) == notes
+  expect elements(svg, "bracket {mark}").size == 1
 }
