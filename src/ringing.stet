@@ -1,25 +1,36 @@
 // How long each plucked note keeps ringing, given the fingering that follows it.
-import ./fingering { Step }
+import ./fingering { Step, frets_shifted, has_time, is_awkward, pressed_position }
 import ./hand { Grip }
+import ./tune { Tune }
 
-// Whether the hand spends step `at` on its way from `position` to the next note.
-pub spec fn is_traveling(steps: [Step], at: Int, position: Int) -> Bool {
-  if steps.get(at) is some(:play(now)) and now.fret > 0 { return false }
-  0 <= at < steps.size - 1 and steps[at + 1] is :play(next) and next.position != position
+// The first pressed note from step `at` on, or `steps.size` if there's none.
+pub spec fn next_pressed(steps: [Step], at: Int) -> Int {
+  decreases steps.size - at
+  claim result == steps.size or (at <= result and pressed_position(steps, result) is not none)
+  claim every between in at..result { pressed_position(steps, between) is none }
+
+  if at >= steps.size { return steps.size }
+  if pressed_position(steps, at) is none { next_pressed(steps, at + 1) } else { at }
+}
+
+// Whether the hand has left `position` by the start of step `at`: either it's pressing a note
+// elsewhere, or it would be late for the next one if it waited for this step to end.
+pub spec fn has_left(steps: [Step], tune: Tune, at: Int, position: Int) -> Bool {
+  arrival = next_pressed(steps, at)
+  target = pressed_position(steps, arrival) else return false
+  if arrival == at { return target != position }
+  not has_time(tune, at + 1, arrival, (target - position).abs())
 }
 
 // Whether the note that `held` played can go on ringing through step `at`, in the words of
 // NOTES.md. This is what `stops` is checked against, so the two mustn't share any code.
-pub spec fn rings_through(held: Grip, steps: [Step], at: Int) -> Bool {
+pub spec fn rings_through(held: Grip, steps: [Step], tune: Tune, at: Int) -> Bool {
   later = steps.get(at) else return false
-  if held.fret > 0 and is_traveling(steps, at, held.position) { return false }
+  if held.fret > 0 and has_left(steps, tune, at, held.position) { return false }
   :play(next) = later else return later is :unplayable
   if next.string == held.string { return false }
   if held.fret == 0 { return true }
-  next.finger != held.finger
-    and next.position == held.position
-    and next.pitch != held.pitch + 1
-    and next.pitch != held.pitch - 1
+  next.finger != held.finger and next.pitch != held.pitch + 1 and next.pitch != held.pitch - 1
 }
 
 // Whether a later step ends the note that `held` played. A pressed note is released when its finger
@@ -40,18 +51,18 @@ fn stops(held: Grip, later: Step, following: Step?) -> Bool {
 }
 
 // Whether the note that's played at step `at` rings until step `end` begins, and no longer.
-pub spec fn rings_until(steps: [Step], at: Int, end: Int) -> Bool {
+pub spec fn rings_until(steps: [Step], tune: Tune, at: Int, end: Int) -> Bool {
   if not 0 <= at < end <= steps.size { return false }
   :play(held) = steps[at] else return end == at + 1
-  (end == steps.size or not rings_through(held, steps, end))
-    and every between in at + 1..end { rings_through(held, steps, between) }
+  (end == steps.size or not rings_through(held, steps, tune, end))
+    and every between in at + 1..end { rings_through(held, steps, tune, between) }
 }
 
 // Returns the step that stops this one's note, or `steps.size` if it rings to the end of the tune.
 // A step that plays nothing ends at the next.
-pub fn ring_end(steps: [Step], at: Size) -> Size {
-  require at < steps.size
-  claim rings_until(steps, at, result)
+pub fn ring_end(steps: [Step], tune: Tune, at: Size) -> Size {
+  require at < steps.size, steps.size == tune.events.size
+  claim rings_until(steps, tune, at, result)
 
   :play(held) = steps[at] else return at + 1
   for later in at + 1..steps.size {
@@ -59,6 +70,14 @@ pub fn ring_end(steps: [Step], at: Size) -> Size {
   }
 
   steps.size
+}
+
+// What has to be true of a note that rings from step `at` to step `end`, if it's pressed and the
+// step `later` has an easy shift.
+pub spec fn frees_hand_for(steps: [Step], tune: Tune, at: Int, end: Int, later: Int) -> Bool {
+  frets = frets_shifted(steps, later)
+  is_easy = frets > 0 and not is_awkward(steps, tune, later)
+  pressed_position(steps, at) is none or not is_easy or has_time(tune, end, later, frets)
 }
 
 // What has to be true of any two notes that sound at once, for one hand on a real instrument.

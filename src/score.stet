@@ -7,7 +7,7 @@ import ./fingering {
 import ./hand { Grip }
 import ./instrument { Instrument }
 import ./melody { Event }
-import ./ringing { can_sound_together, ring_end, rings_until }
+import ./ringing { can_sound_together, frees_hand_for, ring_end, rings_until }
 import ./tune { Tune }
 
 pub type Score {
@@ -21,7 +21,7 @@ pub type Score {
   // No other fingering has fewer awkward shifts.
   claim is_smoothest(@steps, @tune)
   // A note rings until its string is plucked again or released, and no longer.
-  claim every at, end in @ring_ends { rings_until(@steps, at, end) }
+  claim every at, end in @ring_ends { rings_until(@steps, @tune, at, end) }
   // Nothing sounds during a rest that she wrote.
   claim every at, end in @ring_ends {
     every later in at + 1..end { @tune.events[later].note is not none }
@@ -42,6 +42,10 @@ pub type Score {
         or is_awkward(@steps, @tune, end)
     }
   }
+  // In an easy shift, every pressed note has stopped early enough for the hand to arrive in time.
+  claim every at, end in @ring_ends {
+    every later in at + 1..@steps.size { frees_hand_for(@steps, @tune, at, end, later) }
+  }
   // Notes that sound at once are on different strings, and one hand can hold them, in one
   // position and without crossing its fingers.
   claim every at in 0..@steps.size {
@@ -54,7 +58,7 @@ pub fn Score.new(take tune: Tune) -> Score {
   claim identical(result.tune, old tune)
 
   steps = search(tune)
-  ring_ends = List.filled_by(steps.size, at => ring_end(steps, at))
+  ring_ends = List.filled_by(steps.size, at => ring_end(steps, tune, at))
   Score { tune, steps, ring_ends }
 }
 

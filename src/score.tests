@@ -1,3 +1,4 @@
+import ./pieces { Held, Piece, any_piece }
 import ./samples { one_string, open_g_banjo, score_of }
 
 test "a shift is easy after a beat of an open string or silence, and awkward after a pressed note" {
@@ -44,4 +45,46 @@ test "a finger lets go in time for the hand to travel in an easy shift" {
   score = score_of(open_g_banjo + "E3 {each("G3", "C3")}:2 C6")
   expect score.shifts() == [:stay, :stay, :easy]
   expect score.ring_ends[0] == 1
+}
+
+// The step at which the hand sets off for each shift: the last from which it still arrives in time,
+// or else the first after the pressed note.
+fn departures(steps: [Step], piece: Piece) -> List<Int> {
+  var found = List<Int>(), last: Held? = none
+  for at, step in steps {
+    :play(grip) = step else continue
+    if grip.fret == 0 { continue }
+    if last is some(from) and from.position != grip.position {
+      var departure = from.at + 1
+      for free in from.at + 1..at {
+        if piece.has_time(free, at, grip.position - from.position) { departure = free }
+      }
+
+      found.push(departure)
+    }
+
+    last = Held { at, position: grip.position }
+  }
+
+  found
+}
+
+test "a pressed note rings until the hand sets off, unless something else stops it" (seed: u32) {
+  piece = any_piece(seed).with_open_strings(seed)
+  score = score_of(piece.text())
+  leaving = departures(score.steps, piece)
+  for at, step in score.steps {
+    :play(held) = step else continue
+    if held.fret == 0 { continue }
+    departure = leaving.first_where(each => each > at) else score.steps.size
+    stop = score.steps[at + 1..departure].find_where(later => match later {
+      :play(next) => next.string == held.string
+        or next.finger == held.finger
+        or (next.pitch - held.pitch).abs() == 1
+      :rest => true
+      :unplayable => false
+    })
+
+    expect score.ring_ends[at] == (stop.map(offset => at + 1 + offset) else departure)
+  }
 }
