@@ -16,9 +16,11 @@
 5. A note rings until its string is plucked again or released, and no longer.
 6. A shift is marked awkward exactly when my hand hasn't the time for it, and no other fingering has fewer of those.
 7. A note or a string that I wrote with its sharp first is never dropped without a word.
+8. In an easy shift, every pressed note has stopped early enough for my hand to arrive in time.
 
 ## Other rules
-- An open string rings until it's plucked again or there's a rest. A pressed note also stops when its finger is needed for another note, when the hand leaves for another position, or when a note a semitone away is played, since a player would lift that finger.
+- An open string rings until it's plucked again or there's a rest. A pressed note also stops when its finger is needed for another note, when the hand sets off for another position, or when a note a semitone away is played, since a player would lift that finger.
+- The hand sets off as late as it can: at the start of the last open string, rest or unplayable note from which it still arrives in time. If none is early enough, it sets off at the first of them, and if there are none, as the next note begins. This goes by the tune's own tempo, whatever `--speed` is.
 - Other strings ring on through an unplayable note, except for pressed ones if the hand travels then.
 - Strings that still ring after the last note get three more seconds of sound.
 - The first note of each bar is plucked a little harder. Bars needn't be equally long.

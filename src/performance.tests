@@ -33,10 +33,13 @@ test "an open string rings under later notes, until it's reused" {
 }
 
 test "a pressed note rings until the hand leaves" {
-  // The hand travels to C6 during the second B3.
-  samples = sound_of(quick_banjo + "E3 B3 B3 C6 r")
+  // The hand travels to A4 during the second B3.
+  samples = sound_of(quick_banjo + "E3 B3 B3 A4 r")
   expect level_in_beat(samples, 1, 164.81) > 0.1
   expect level_in_beat(samples, 2, 164.81) < 0.002
+
+  // C6 is so far that it sets off at the first.
+  expect level_in_beat(sound_of(quick_banjo + "E3 B3 B3 C6 r"), 1, 164.81) < 0.002
 }
 
 test "it stops when the hand sets off, at any practice speed" {

@@ -1,7 +1,12 @@
 // How long each plucked note keeps ringing, given the fingering that follows it.
-import ./fingering { Step, frets_shifted, has_time, is_awkward, pressed_position }
+part proofs/in_time
+
+import ./effort { travel_ticks }
+import ./fingering {
+  Step, frets_shifted, has_time, is_awkward, last_pressed, pressed_position, start_tick,
+}
 import ./hand { Grip }
-import ./tune { Tune }
+import ./tune { Tempo, Tune }
 
 // The first pressed note from step `at` on, or `steps.size` if there's none.
 pub spec fn next_pressed(steps: [Step], at: Int) -> Int {
@@ -33,20 +38,22 @@ pub spec fn rings_through(held: Grip, steps: [Step], tune: Tune, at: Int) -> Boo
   next.finger != held.finger and next.pitch != held.pitch + 1 and next.pitch != held.pitch - 1
 }
 
+// The next note that the hand has to press, and the time that's left to get there once a step ends.
+data Target { grip: Grip, ticks_left: Int }
+
 // Whether a later step ends the note that `held` played. A pressed note is released when its finger
-// is needed elsewhere, when the hand leaves, or when it would clash with a note a semitone away. A
-// rest releases every string. If `later` presses nothing, the hand sets off for `following` then.
-fn stops(held: Grip, later: Step, following: Step?) -> Bool {
-  is_before_shift = following is some(:play(grip)) and grip.position != held.position
+// is needed elsewhere, when it would clash with a note a semitone away, or when the hand can't wait
+// for that step to end. A rest releases every string.
+fn stops(held: Grip, later: Step, target: Target?, tempo: Tempo) -> Bool {
+  leaves = target is some(goal) and goal.ticks_left < travel_ticks(held.frets_to(goal.grip), tempo)
   match later {
     :play(next) => {
       clashes = (next.pitch - held.pitch).abs() == 1
-      leaves = next.position != held.position or (next.is_open() and is_before_shift)
       is_released = next.finger == held.finger or leaves or clashes
       next.string == held.string or (not held.is_open() and is_released)
     }
     :rest => true
-    :unplayable => not held.is_open() and is_before_shift
+    :unplayable => not held.is_open() and leaves
   }
 }
 
@@ -58,15 +65,48 @@ pub spec fn rings_until(steps: [Step], tune: Tune, at: Int, end: Int) -> Bool {
     and every between in at + 1..end { rings_through(held, steps, tune, between) }
 }
 
-// Returns the step that stops this one's note, or `steps.size` if it rings to the end of the tune.
-// A step that plays nothing ends at the next.
-pub fn ring_end(steps: [Step], tune: Tune, at: Size) -> Size {
-  require at < steps.size, steps.size == tune.events.size
+// For each step, the one that stops its note, or `steps.size` if it rings to the end of the tune. A
+// step that plays nothing ends at the next.
+pub fn find_ring_ends(steps: [Step], tune: Tune) -> List<Size> {
+  require steps.size == tune.events.size
+  claim result.size == steps.size
+  claim every at, end in result { rings_until(steps, tune, at, end) }
+
+  targets = find_targets(steps, tune)
+  List.filled_by(steps.size, at => ring_end(steps, targets, tune, at))
+}
+
+// A pressed note is its own target, and the steps after the last one have none.
+fn find_targets(steps: [Step], tune: Tune) -> List<Target?> {
+  require steps.size == tune.events.size
+  claim are_targets(result, steps, tune)
+
+  var targets = List<Target?>.filled(steps.size, none), next: Target? = none
+  for at, step in reverse steps {
+    invariant targets.size == steps.size and is_target_from(next, steps, tune, at)
+    invariant every done in at..steps.size { is_target(targets[done], steps, tune, done) }
+
+    if step is :play(grip) and not grip.is_open() {
+      next = Target { grip, ticks_left: 0 }
+      targets[at] = next
+    } else {
+      targets[at] = next
+      if edit next is some(target) { target.ticks_left += tune.events[at].length }
+    }
+  }
+
+  targets
+}
+
+fn ring_end(steps: [Step], targets: [Target?], tune: Tune, at: Size) -> Size {
+  require at < steps.size
+  proved require are_targets(targets, steps, tune)
   claim rings_until(steps, tune, at, result)
 
   :play(held) = steps[at] else return at + 1
   for later in at + 1..steps.size {
-    if stops(held, steps[later], steps.get(later + 1)) { return later }
+    prove is_target(targets[later], steps, tune, later)
+    if stops(held, steps[later], targets[later], tune.tempo) { return later }
   }
 
   steps.size

@@ -8,7 +8,7 @@ fn play(string: Size, fret: u8, finger: u8, position: u8 = 1) -> Step {
 // Each step lasts long enough for the hand to go 12 frets.
 fn end_of(steps: [Step], at: Size) -> Size {
   events = events_of("r ".repeat(steps.size))
-  ring_end(steps, Tune { title: "", instrument: banjo(), reach: 4, tempo: 100, events }, at)
+  find_ring_ends(steps, Tune { title: "", instrument: banjo(), reach: 4, tempo: 100, events })[at]
 }
 
 test "an open string rings through shifts, until it's plucked again" {
@@ -26,10 +26,17 @@ test "a pressed note ends when its finger is needed, or the hand moves" {
   expect end_of([play(0, 2, 2), play(1, 3, 3), play(2, 2, 1, position: 2)], 0) == 2
 }
 
-test "every finger lets go at the last open string or unplayable note before a shift" {
+test "every finger lets go at the last open string or unplayable note before a short shift" {
   free = each(play(2, 0, 0), Step.unplayable)
   steps = [play(0, 2, 2), play(1, 3, 3), free, free, play(3, 7, 1, position: 7)]
   expect end_of(steps, each(0, 1)) == 3
+}
+
+test "they let go earlier for a longer one" {
+  free = each(play(2, 0, 0), Step.unplayable)
+  (position, end) = each((u8(13), 4), (u8(14), 3))
+  steps = [play(0, 2, 2), play(1, 3, 3), free, free, free, play(3, position, 1, position)]
+  expect end_of(steps, each(0, 1)) == end
 }
 
 test "a finger lifts from a note that would clash, but an open string can't" {

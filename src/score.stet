@@ -7,7 +7,7 @@ import ./fingering {
 import ./hand { Grip }
 import ./instrument { Instrument }
 import ./melody { Event }
-import ./ringing { can_sound_together, frees_hand_for, ring_end, rings_until }
+import ./ringing { can_sound_together, find_ring_ends, frees_hand_for, rings_until }
 import ./tune { Tune }
 
 pub type Score {
@@ -58,7 +58,13 @@ pub fn Score.new(take tune: Tune) -> Score {
   claim identical(result.tune, old tune)
 
   steps = search(tune)
-  ring_ends = List.filled_by(steps.size, at => ring_end(steps, tune, at))
+  ring_ends = find_ring_ends(steps, tune)
+  prove every at, end in ring_ends {
+    every later in at + 1..steps.size { frees_hand_for(steps, tune, at, end, later) }
+  } by {
+    ringing.a_note_stops_in_time(steps, tune, at, end, later)
+  }
+
   Score { tune, steps, ring_ends }
 }
 
