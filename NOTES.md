@@ -1,12 +1,7 @@
 # Notes
 
 ## Open questions about the spec
-- **What does a rest do to ringing strings?** The spec says that strings ring until they're "reused or released". A rest is taken as a release of every string, open ones too, so it's silent. To let strings ring through a pause, write a longer note.
-- **Does an unplayable note stop the run?** Here it doesn't. The note is named, keeps its time and is left silent, the files are still written, and the exit code is 1.
-- **In what unit is reach?** It's a count of frets, from the index finger's to the little finger's, both included. It's the same all along the neck, though real frets get closer together.
 - **Is `##F4` a comment?** Here it is, since what follows its first `#` isn't a note's name. So are `#F`, which has no octave, and `#B#9`, which is past the highest pitch. Someone who meant those as notes loses the rest of that line with no message, in spite of rule 7. The alternative is to refuse a name after any number of `#`, and so a heading such as `##A1` too.
-- **Should the sound or the picture go to a pipe?** Here they go to files, and a pipe is refused with exit code 3. `--svg /dev/stdout` works, but the text follows the picture. The alternative is to allow pipes, and leave out the text when standard output is taken.
-- **Are there chords?** The spec says "melody", so notes are plucked one at a time. They overlap only by ringing.
 
 ## Rules that must always hold
 1. Every string and fret that I'm told to play gives exactly the pitch that I wrote.
@@ -19,6 +14,10 @@
 8. In an easy shift, every pressed note has stopped early enough for my hand to arrive in time.
 
 ## Other rules
+- There are no chords. Notes are plucked one at a time, and overlap only by ringing.
+- Reach is a count of frets, from the index finger's to the little finger's, both included. It's the same all along the neck.
+- A rest damps every string, open ones too.
+- An unplayable note keeps its time, and the files are still written.
 - An open string rings until it's plucked again or there's a rest. A pressed note also stops when its finger is needed for another note, when the hand sets off for another position, or when a note a semitone away is played, since a player would lift that finger.
 - The hand sets off as late as it can: at the start of the last open string, rest or unplayable note from which it still arrives in time. If none is early enough, it sets off at the first of them, and if there are none, as the next note begins. This goes by the tune's own tempo, whatever `--speed` is.
 - Other strings ring on through an unplayable note, except for pressed ones if the hand travels then.
@@ -35,5 +34,6 @@
 - A line ends at LF, CR LF, a lone CR, a vertical tab, U+0085, U+2028 or U+2029. Byte order marks are ignored.
 - A title with a tab, another control character or a mark of text direction is refused.
 - A tune with no notes is refused. So is a WAV file for a tune of over 13 hours, which is about all that the format holds.
+- The sound and the picture go to files, and a pipe is refused with exit code 3. `--svg /dev/stdout` works, but the text follows the picture.
 - `--svg` and `--wav` never replace a tune or a part of one, which is any file that begins with a comment, a setting, a note, a rest or a bar line. Where the shell sends standard output isn't checked.
 - If `--svg` and `--wav` name the same file, the command is refused. If that can only be seen once the file exists, as on a disk that ignores case, it gets the sound and the exit code is 3.
