@@ -159,7 +159,6 @@ fn cheapest_choices(tune: Tune) -> (List<Size>, List<List<Link>>, ProofOnly<List
     invariant are_layers(layers, tune)
     invariant layers.size == at + 1 and links.size == at and layers[at] == routes
     invariant now == start_tick(tune, at)
-    invariant every route in routes { 1 <= route.grip.position <= tune.instrument.last_fret() }
     invariant every done, kept in links { are_links(kept, layers[done + 1], tune, done) }
 
     timing = Timing { start: now, end: now + event.length, approach }

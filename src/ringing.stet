@@ -2,9 +2,7 @@
 part proofs/in_time
 
 import ./effort { travel_ticks }
-import ./fingering {
-  Step, frets_shifted, has_time, is_awkward, last_pressed, pressed_position, start_tick,
-}
+import ./fingering { Step, frets_shifted, has_time, is_awkward, pressed_position, start_tick }
 import ./hand { Grip }
 import ./tune { Tempo, Tune }
 
@@ -84,7 +82,6 @@ fn find_targets(steps: [Step], tune: Tune) -> List<Target?> {
   var targets = List<Target?>.filled(steps.size, none), next: Target? = none
   for at, step in reverse steps {
     invariant targets.size == steps.size and is_target_from(next, steps, tune, at)
-    invariant every done in at..steps.size { is_target(targets[done], steps, tune, done) }
 
     if step is :play(grip) and not grip.is_open() {
       next = Target { grip, ticks_left: 0 }

@@ -109,19 +109,9 @@ proof fn a_played_note_has_a_route(
 
   claim after.size > 0
 
-  prove has_best_routes(
-    after,
-    options[0],
-    before,
-    start_tick(tune, at),
-    start_tick(tune, at + 1),
-    tune,
-  )
-
   if before.size > 0 and options[0].fret == 0 {
     waiting = Grip { ..options[0], position: before[0].grip.position }
     prove waiting.plays(tune.instrument, tune.reach, options[0].pitch)
-    prove offers(options, 0, waiting.position)
   }
 }
 
@@ -196,11 +186,7 @@ proof fn a_stand_in_keeps_up(
   claim any next in after { stands_in(next, rival, tune, at + 1, start) }
 
   now = start_tick(tune, at)
-  prove 0 <= start_tick(tune, last_pressed(rival, at) + 1) <= now <= start_tick(tune, at + 1)
-  prove travel_ticks(route.grip.frets_to(grip), tune.tempo)
-    <= travel_ticks(tune.instrument.last_fret(), tune.tempo)
   prove shifts_via(route, grip, now, tune) <= awkward_shifts(rival, tune, at + 1)
-  prove last_pressed(rival, at + 1) == if grip.fret == 0 { last_pressed(rival, at) } else { at }
 }
 
 proof fn no_fingering_beats_a_layer(
@@ -225,29 +211,14 @@ proof fn no_fingering_beats_a_layer(
     from = pressed_position(rival, at) else start
     no_fingering_beats_a_layer(rival, layers, tune, at, from)
     prove is_next_layer(layers[at], layers[end], tune, at)
-    prove is_faithful(rival[at], tune.events[at], tune)
-    prove (rival[at] is :play(_)) == is_played(tune, at)
-    prove start_tick(tune, at) <= start_tick(tune, end)
     if rival[at] is :play(played) and grips_for(tune.events[at], tune) is some(options) {
       position = hand_position(rival, end, start)
-      prove 1 <= position <= tune.instrument.last_fret()
-      prove 1 <= hand_position(rival, at, from) <= tune.instrument.last_fret()
       prove Grip { ..played, position }.plays(tune.instrument, tune.reach, played.pitch)
       prove offers(options, played.fret, position)
       found = options.first_where(each => each.fret == played.fret and each.position == position)
       stand_in = layers[at].first_where(each => stands_in(each, rival, tune, at, from))
-      if found is some(grip) {
-        prove has_best_routes(
-          layers[end],
-          grip,
-          layers[at],
-          start_tick(tune, at),
-          start_tick(tune, end),
-          tune,
-        )
-        if stand_in is some(route) {
-          a_stand_in_keeps_up(route, grip, layers[end], rival, tune, at, start)
-        }
+      if found is some(grip) and stand_in is some(route) {
+        a_stand_in_keeps_up(route, grip, layers[end], rival, tune, at, start)
       }
     }
   }

@@ -23,19 +23,4 @@ spec fn are_targets(targets: [Target?], steps: [Step], tune: Tune) -> Bool {
 pub proof fn a_note_stops_in_time(steps: [Step], tune: Tune, at: Int, end: Int, later: Int) {
   require rings_until(steps, tune, at, end), at < later < steps.size
   claim frees_hand_for(steps, tune, at, end, later)
-
-  last = last_pressed(steps, later)
-  if steps[at] is :play(held) and held.fret > 0 and frets_shifted(steps, later) > 0 {
-    prove at <= last
-    if end <= last + 1 {
-      prove start_tick(tune, end) <= start_tick(tune, last + 1)
-    } else {
-      prove at == last or rings_through(held, steps, tune, last)
-      prove pressed_position(steps, last) == Int(held.position)
-      prove not rings_through(held, steps, tune, later)
-      prove end <= later
-      prove next_pressed(steps, end - 1) == later
-      prove rings_through(held, steps, tune, end - 1)
-    }
-  }
 }
