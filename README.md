@@ -57,7 +57,7 @@ A note that the instrument doesn't have is named on standard error, marked `?` i
 - A note is left unplayed only if no string and fret has its pitch. Each such note gets one message, in order, which begins with its name, bar and line. No other note gets one.
 - Each pressed note is within the reach of the hand's position. Pressed notes that ring together are held from one position, by different fingers that don't cross, and span no more than the reach.
 - Two notes that ring together are never on the same string.
-- A note rings until the first later note or rest that stops it by the rules in NOTES.md, and no longer. So nothing rings into a rest, an open string is never cut off by another string, and a fret is held right up to a note in another position only if that shift is awkward. In an easy shift, every pressed note has stopped early enough for the hand to arrive in time.
+- A note rings until the first later note or rest that stops it by the rules in NOTES.md, and no longer. So nothing rings into a rest, an open string is never cut off by another string, and a fret is held right up to a pressed note in another position only if that shift is awkward. In an easy shift, every pressed note has stopped early enough for the hand to arrive in time.
 - No other choice of strings, frets, fingers and positions within the reach has fewer awkward shifts (src/proofs/fewest_shifts.stet). A shift is called awkward exactly when the hand hasn't the time for it, and the summary gives the true number of those.
 - The sound is planned as one voice for each played note, with its written pitch and its string. A voice starts at the sample nearest to its note's time, and if a later note or rest stops it, ends at the sample nearest to that one's. Any other ends three seconds after the tune, and the planned sound is long enough for them all. Two voices on one string never overlap (src/performance.stet).
 - Before any output is written, as many messages have been issued as there are unplayable notes. A run that exits with 2 has saved nothing (src/main.stet).

@@ -80,6 +80,7 @@ pub spec fn is_smoothest(steps: [Step], tune: Tune) -> Bool {
 }
 
 // Returns the fingering with the fewest awkward shifts, and among those, the least effort.
+// `worth_keeping` says when the effort may be above the least.
 pub fn search(tune: Tune) -> List<Step> {
   claim result.size == tune.events.size
   claim every at, step in result { is_faithful(step, tune.events[at], tune) }
@@ -91,7 +92,7 @@ pub fn search(tune: Tune) -> List<Step> {
 
   (choices, links, layers) = cheapest_choices(tune)
   steps =
-    List.filled_by(links.size, at => { chosen_step(tune.events[at], links[at], choices[at], tune) })
+    List.filled_by(links.size, at => chosen_step(tune.events[at], links[at], choices[at], tune))
 
   proof a_traced_fingering_costs_no_more_than_its_route(steps, choices, layers, tune, steps.size)
   prove every rival: List<Step> {
