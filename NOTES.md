@@ -1,7 +1,7 @@
 # Notes
 
 ## Open questions about the spec
-- **Is `##F4` a comment?** Here it is, since what follows its first `#` isn't a note's name. So are `#F`, which has no octave, and `#B#9`, which is past the highest pitch. Someone who meant those as notes loses the rest of that line with no message, in spite of rule 7. The alternative is to refuse a name after any number of `#`, and so a heading such as `##A1` too.
+- **Should a second ending always show its position?** Here its first pressed note shows one only if the hand shifts to it or it's the first of its row, as the ticket says. The hand comes to it from before the first ending. So if only the first ending moves the hand, the last position printed to its left isn't the one to use, and its bracket in the picture has no number. The alternative is to show the position there too.
 
 ## Rules that must always hold
 1. Every string and fret that I'm told to play gives exactly the pitch that I wrote.
@@ -9,9 +9,12 @@
 3. I'm never asked to stretch further than my reach, counting the fingers that still hold earlier notes, or to cross my fingers.
 4. A string sounds only one note at a time.
 5. A note rings until its string is plucked again or released, and no longer.
-6. A shift is marked awkward exactly when my hand hasn't the time for it, and no other fingering has fewer of those.
+6. A shift is marked awkward exactly when my hand hasn't the time for it, and no other fingering that plays each written note one way has fewer of those, as the tune is played.
 7. A note or a string that I wrote with its sharp first is never dropped without a word.
 8. In an easy shift, every pressed note has stopped early enough for my hand to arrive in time.
+9. A note that I wrote once is fingered the same way each time.
+10. I hear exactly the notes that the signs call for, in order, with the fingering that's printed.
+11. The rules for reach, ringing and the hand's time hold across every repeat and ending.
 
 ## Other rules
 - There are no chords. Notes are plucked one at a time, and overlap only by ringing.
@@ -22,9 +25,12 @@
 - The hand sets off as late as it can: at the start of the last open string, rest or unplayable note from which it still arrives in time. If none is early enough, it sets off at the first of them, and if there are none, as the next note begins. This goes by the tune's own tempo, whatever `--speed` is.
 - Other strings ring on through an unplayable note, except for pressed ones if the hand travels then.
 - Strings that still ring after the last note get three more seconds of sound.
-- The first note of each bar is plucked a little harder. Bars needn't be equally long.
+- The first note of each bar is plucked a little harder, each time it's played. Bars needn't be equally long.
 - The loudest moment of every WAV file has the same level.
 - Among fingerings with equally few awkward shifts, it prefers open strings, low frets, strong fingers and few other shifts, and avoids pressing a short string. In a run of notes that are each shorter than a twentieth of a second, and could be open or pressed, it may miss the very best by those preferences.
+- In a tune with repeat signs, a note that an open string has is always played open, on the first such string. That never costs an awkward shift. The preferences choose all the other notes, as the tune is played.
+- A second ending has no closing sign, so the next section needs its own `|:`. A tune that ends at `:|2` or `:|:` is refused.
+- A note's name after any number of `#` is refused, even in a heading such as `##A1`. `#F` and `#B#9` name no note, and are comments.
 - The fingers spread evenly over the reach. Each can tuck back as far as the previous finger's fret. There are no barres, and the thumb presses nothing.
 - Each row of tablature gives the hand's position again, so that she can start from any row.
 - Frets are numbered in order along the neck. So the first fret of a string that starts at fret 5 is 6, and a dulcimer's "6+" fret would be 7.
@@ -35,5 +41,5 @@
 - A title with a tab, another control character or a mark of text direction is refused.
 - A tune with no notes is refused. So is a WAV file for a tune of over 13 hours, which is about all that the format holds.
 - The sound and the picture go to files, and a pipe is refused with exit code 3. `--svg /dev/stdout` works, but the text follows the picture.
-- `--svg` and `--wav` never replace a tune or a part of one, which is any file that begins with a comment, a setting, a note, a rest or a bar line. Where the shell sends standard output isn't checked.
+- `--svg` and `--wav` never replace a tune or a part of one, which is any file that begins with a comment, a setting, a note, a rest, a bar line or a repeat sign. Where the shell sends standard output isn't checked.
 - If `--svg` and `--wav` name the same file, the command is refused. If that can only be seen once the file exists, as on a disk that ignores case, it gets the sound and the exit code is 3.
