@@ -76,6 +76,7 @@ test "a note or a string with its sharp first is refused" with scenarios {
   with_tool(() => {
     (text, line, word) = each(
       (open_g_banjo + "tempo: 100\nG3 #A3 B3\n", 5, "#A3"),
+      (open_g_banjo + "tempo: 120\nG3 ##F4 B3\n", 5, "##F4"),
       ("strings: A4@5 D3 #F3 A3 D4\nfrets: 22\nreach: 4\ntempo: 100\nD3 F#3 A3 D4\n", 1, "#F3"),
     )
     advice = "a sharp goes after its letter (as in F#4), and a comment needs a space after its #"

@@ -114,11 +114,11 @@ fn parse_steps(text: Str) -> List<u8>? {
 }
 
 // A comment starts at a # that begins a word, since any other # is a sharp. If a note's name is
-// joined to it, she may have meant a sharp, as on a staff, so that's refused.
+// joined to one or more of them, she may have meant sharps, as on a staff, so that's refused.
 fn without_comment(text: Str, line: Int) -> Text {
   words = text.words().list()
   end = words.find_where(word => word.starts_with("#")) else return words.join(" ")
-  if starts_with_note(words[end].trim_prefix("#")) { fail Mistake.sharp_first(line, words[end]) }
+  if starts_with_note(words[end].trim_chars("#")) { fail Mistake.sharp_first(line, words[end]) }
   words[..end].join(" ")
 }
 

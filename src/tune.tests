@@ -78,6 +78,17 @@ test "so is one that's joined to a setting's colon, or at either end of the rang
   expect refusal("strings:{word} A3").starts_with("line 1: {word} isn't a note or a comment")
 }
 
+test "so is a note's name after any number of sharps" {
+  word = "#".repeat(each(2, 3, 40)) + each("F4", "A1", "F#4:2", "Bb3#")
+  expect parse(open_g_banjo + "G3 {word} B3") fails :sharp_first(4, _)
+  expect refusal("strings: D3 {word}").starts_with("line 1: {word} isn't a note or a comment")
+}
+
+test "sharps before anything that names no note start a comment" {
+  comment = "#".repeat(each(1, 2, 3)) + each("", "F", "B#9", " F4", "Verse")
+  expect parse(open_g_banjo + "G3 {comment} B3").events.size == 1
+}
+
 test "other comments, what's inside them and titles aren't taken for sharps" {
   comment = each("#", "# A3 #F4", "#verse #F4", "#A part", "#2", "#H3", "#Am7", "#bar2", "#é1")
   tune = parse("title: Study #A3\n{open_g_banjo}tempo: 80 {comment}\n{comment}\nG3 {comment}\nB3")
