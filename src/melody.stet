@@ -1,5 +1,6 @@
 // A melody's notes and rests, and how they're written.
 import ./pitch { Note, parse_note }
+import ./repeats { Marker, Sign }
 
 // Time is counted in ticks, so that triplets add up exactly. A beat divides by 64, 9, 5 and 7.
 pub const ticks_per_beat = 20_160
@@ -14,15 +15,22 @@ pub type BadWord = not_a_note | not_a_length
 
 pub type Melody {
   pub readonly events: List<Event> = [],
+  pub readonly markers: List<Marker> = [],
   bar: Int = 1,
   length: Length = ticks_per_beat,
 }
 
 pub fn Melody.new() -> Melody { Melody {} }
 
-// Adds a word such as G4, G4:1/2, r or |. A note with no length is as long as the one before it.
+// Adds a word such as G4, G4:1/2, r, | or |:. A note with no length is as long as the one before
+// it.
 pub fn Melody.add_word(edit self, word: Str, line: Int) {
-  if word == "|" {
+  sign = Sign.from_word(word)
+  if sign is some(found) {
+    @markers.push(Marker { sign: found, at: @events.size, line })
+  }
+
+  if word == "|" or sign is not none {
     if @events.last() is some(last) { @bar = last.bar + 1 }
     return
   }

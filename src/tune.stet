@@ -3,6 +3,7 @@ import ./hand { Reach }
 import ./instrument { Fret, Instrument, String, fret_semitones, has_steps }
 import ./melody { Event, Melody }
 import ./pitch { parse_note }
+import ./repeats { BadSign, Section, Sign, find_sections }
 
 pub const longest_name_bytes = 32  // No setting or note has a longer name.
 
@@ -14,6 +15,7 @@ pub data Tune {
   reach: Reach,
   tempo: Tempo,
   events: List<Event>,
+  sections: List<Section> = [],
 }
 
 pub table Setting | wanted: Str {
@@ -29,6 +31,7 @@ pub type Mistake =
   | not_a_note(line: Int, word: Text)
   | not_a_length(line: Int, word: Text)
   | sharp_first(line: Int, word: Text)
+  | bad_sign(BadSign)
   | unknown_setting(line: Int, name: Text)
   | bad_setting(line: Int, Setting)
   | repeated_setting(line: Int, Setting)
@@ -46,6 +49,7 @@ pub fn Mistake.message(self) -> Text {
       advice = "a sharp goes after its letter (as in F#4), and a comment needs a space after its #"
       "line {line}: {word} isn't a note or a comment: {advice}"
     }
+    :bad_sign(problem) => problem.message()
     :unknown_setting(line, name) => {
       known = Setting.all.map(setting => setting.name).join(", ")
       "line {line}: {name} isn't one of the settings: {known}"
@@ -155,6 +159,7 @@ pub fn can_begin_with(text: Str) -> Bool {
   name.starts_with("#")
     or Setting.from_name(name.lower_ascii()) is not none
     or name is "|" | "r" | "R"
+    or Sign.from_word(word) is not none
     or parse_note(name) is not none
 }
 
@@ -175,7 +180,11 @@ pub fn parse(text: Str) -> Tune {
     }
   }
 
-  assemble(settings, melody.events)
+  sections = find_sections(melody.markers, melody.events.size) catch problem {
+    fail Mistake.bad_sign(problem)
+  }
+
+  assemble(settings, melody.events, sections)
 }
 
 fn add_words(edit melody: Melody, words: Str, line: Int) {
@@ -191,7 +200,7 @@ fn add_words(edit melody: Melody, words: Str, line: Int) {
 
 // The strings, the frets and the reach have no defaults, since a wrong guess would give a fingering
 // that she can't play.
-fn assemble(settings: Settings, events: [Event]) -> Tune {
+fn assemble(settings: Settings, events: [Event], sections: [Section]) -> Tune {
   // The tune has the instrument, the reach and the melody that were read.
   claim if succeeds {
     result.instrument.strings == settings.strings
@@ -200,6 +209,7 @@ fn assemble(settings: Settings, events: [Event]) -> Tune {
   }
 
   claim if succeeds { result.reach == settings.reach and result.events == events }
+  claim if succeeds { result.sections == sections }
 
   strings = settings.strings else fail Mistake.missing_setting(:strings)
   frets = settings.frets else fail Mistake.missing_setting(:frets)
@@ -210,5 +220,5 @@ fn assemble(settings: Settings, events: [Event]) -> Tune {
 
   if events.all(event => event.note is none) { fail Mistake.no_notes }
   instrument = Instrument { strings, semitones: fret_semitones(frets, settings.steps) }
-  Tune { title: settings.title, instrument, reach, tempo: settings.tempo, events }
+  Tune { title: settings.title, instrument, reach, tempo: settings.tempo, events, sections }
 }
