@@ -99,8 +99,8 @@ fn write_outputs(options: Options, score: Score) {
 
 fn run(options: Options) -> Outcome {
   // Each unplayable note has had its message before anything is made without it.
-  claim before write_outputs(_, written) {
-    say.calls.size == unplayable_notes(written.tune.events, written.tune.instrument).size
+  claim before write_outputs(_, made) {
+    say.calls.size == unplayable_notes(made.written.events, made.written.instrument).size
   }
 
   score = read_score(options)

@@ -102,7 +102,7 @@ pub fn Performance.new(score: Score, speed: Speed) -> Performance {
 
     event = score.tune.events[at]
     note = event.note else panic("a played step has a note")
-    starts_bar = at == 0 or score.tune.events[at - 1].bar != event.bar
+    starts_bar = score.written.events.get(score.order[at] - 1)?.bar != event.bar
     voices.push(Voice {
       string: grip.string,
       pitch: note.pitch,

@@ -112,3 +112,13 @@ test "a pick damps a string in 5 ms and a finger in 50, but in no more than a th
   voices = Performance(score_of(quick_banjo + "D3 D3 r D3:1/5 r"), 100).voices
   expect voices.map(voice => voice.fade) == [220, 2205, 735]
 }
+
+test "a tune with signs sounds just as it does when it's written out" {
+  (signed, plain) = each(
+    ("G3 E3 :|", "G3 E3 | G3 E3"),
+    ("G4 |: E3 G3 |1 B3 C6 :|2 D4", "G4 | E3 G3 | B3 C6 | E3 G3 | D4"),
+    ("D3 :|: B3 E3 :| r", "D3 | D3 | B3 E3 | B3 E3 | r"),
+  )
+  expect Performance(score_of(quick_banjo + signed), 100)
+    == Performance(score_of(quick_banjo + plain), 100)
+}

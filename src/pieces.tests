@@ -7,6 +7,9 @@ pub data Course { open: Int, nut: Int = 0 }
 // A note, or a rest if `pitch` is none.
 pub data Written { pitch: Int?, name: Text, beats: Text, bar: Int }
 
+// The sign that stands before the note or rest `at`, or after the last one.
+pub data Signed { at: Int, word: Text }
+
 pub data Piece {
   strings: List<Course>,  // The first is string 1.
   frets: Int,
@@ -14,6 +17,7 @@ pub data Piece {
   reach: Int,
   tempo: Int = 100,
   melody: List<Written>,
+  signs: List<Signed> = [],
 }
 
 const sharps: List<Text> = ["C", "C#", "D", "D#", "E", "F", "F#", "G", "G#", "A", "A#", "B"]
@@ -88,16 +92,52 @@ fn Piece.fewest_from(self, at: Int, last: Held?, notes: [List<Int>]) -> Int {
   counts.min() else @fewest_from(at + 1, last, notes)
 }
 
+pub fn Piece.sign_at(self, at: Int) -> Text? {
+  (try @signs.first_where(each => each.at == at)).word
+}
+
+// Follows the signs as a player would, and lists the notes and rests that she comes to.
+pub fn Piece.order(self) -> List<Int> {
+  var order = List<Int>(), at = 0, start = 0, taken = List<Int>()
+  loop {
+    word = @sign_at(at) else ""
+    if word.starts_with(":") and not taken.has(at) {
+      taken.push(at)
+      at = start
+    } else if word == "|1" and order.has(at) {
+      at = taken[taken.size - 1]
+    } else if at == @melody.size {
+      return order
+    } else {
+      if word.ends_with(":") { start = at }
+      order.push(at)
+      at += 1
+    }
+  }
+}
+
+pub fn Piece.as_played(self) -> Piece {
+  Piece { ..self, melody: @order().map(at => @melody[at]), signs: [] }
+}
+
 // The tune's file. Bar n is on line n + 4.
 pub fn Piece.text(self) -> Text {
   tuning = @strings.reversed().map(string => "{name_of(string.open)}@{string.nut}").join(" ")
   steps = @steps.map(step => "{step}").join(" ")
-  bars = @melody.chunks_by(written => written.bar).map(bar => {
-    bar.map(each => "{if each.pitch is none { "r" } else { each.name }}:{each.beats}").join(" ")
-  })
+  var bars = ""
+  for at, each in @melody {
+    if at > 0 {
+      bars.add(if each.bar == @melody[at - 1].bar { " " } else { " |\n" })
+    }
+
+    if @sign_at(at) is some(word) { bars.add("{word} ") }
+    bars.add("{if each.pitch is none { "r" } else { each.name }}:{each.beats}")
+  }
+
+  if @sign_at(@melody.size) is some(word) { bars.add(" {word}") }
 
   neck = "strings: {tuning}\nfrets: {@frets}\nsteps: {steps}"
-  "{neck}\nreach: {@reach}\n{bars.join(" |\n")}\ntempo: {@tempo}\n"
+  "{neck}\nreach: {@reach}\n{bars}\ntempo: {@tempo}\n"
 }
 
 // Most of its notes are somewhere on the neck, and so it usually needs several shifts.
@@ -148,6 +188,38 @@ pub fn Piece.with_open_strings(take self, seed: Int) -> Piece {
   self
 }
 
+// Adds at least one section. Each part of one has up to `longest` notes and rests.
+pub fn Piece.with_repeats(take self, seed: Int, longest: Int) -> Piece {
+  var rng = random.new(seed + 1), at = rng.below(min(3, @melody.size))
+  if at > 0 or rng.chance(0.5) { @signs.push(Signed { at, word: "|:" }) }
+  while at < @melody.size {
+    at = min(at + rng.between(1, longest), @melody.size)
+    has_endings = at + 2 <= @melody.size and rng.chance(0.5)
+    if has_endings {
+      @signs.push(Signed { at, word: "|1" })
+      at = min(at + rng.between(1, longest), @melody.size - 1)
+    }
+
+    if not has_endings and at < @melody.size and rng.chance(0.5) {
+      @signs.push(Signed { at, word: ":|:" })
+    } else {
+      @signs.push(Signed { at, word: if has_endings { ":|2" } else { ":|" } })
+      at += rng.between(1, longest)
+      if at < @melody.size { @signs.push(Signed { at, word: "|:" }) }
+    }
+  }
+
+  for sign in @signs {
+    if not 0 < sign.at < @melody.size or @melody[sign.at].bar != @melody[sign.at - 1].bar {
+      continue
+    }
+
+    for edit written in @melody[sign.at..] { written.bar += 1 }
+  }
+
+  self
+}
+
 fn random_pitch(edit rng: random.Rng, piece: Piece) -> Int {
   string = rng.below(piece.strings.size)
   on_neck = piece.pitch_at(string, rng.between(0, piece.frets)) else piece.strings[string].open
@@ -158,4 +230,9 @@ fn random_pitch(edit rng: random.Rng, piece: Piece) -> Int {
 // From a diddley bow to a twelve-string with far more frets than any real one.
 pub fn any_piece(seed: Int) -> Piece {
   if seed % 4 == 0 { random_piece(seed, 2, 119, 24) } else { random_piece(seed, 12, 24, 40) }
+}
+
+pub fn any_piece_with_repeats(seed: Int) -> Piece {
+  piece = if seed % 3 == 0 { any_piece(seed) } else { any_piece(seed).with_open_strings(seed) }
+  piece.with_repeats(seed, longest: 1 + seed % 11)
 }

@@ -89,3 +89,36 @@ fn check_marker(marker: Marker, previous: Marker?) {
 
   if marker.at == (previous?.at else 0) { fail BadSign.nothing_before(marker, previous) }
 }
+
+// Which of the first `count` events are played, in order. This is README.md's rule: whatever comes
+// before |: A |1 B :|2 C, and then A B A C. Without endings, B is empty.
+pub spec fn called_for(sections: [Section], count: Int) -> [Int] {
+  last = sections.last() else return range_list(0, count)
+  a = range_list(last.first, last.ending)
+  b = range_list(last.ending, last.end)
+  c = range_list(last.end, count)
+  called_for(sections[..sections.size - 1], last.first) + a + b + a + c
+}
+
+// For each event as it's played, its place among the `count` that are written.
+pub fn play_order(sections: [Section], count: Size) -> List<Size> {
+  require every section in sections { section.end <= count }
+  require every index in 1..sections.size { sections[index - 1].end <= sections[index].first }
+  claim result == called_for(sections, count)
+  claim every at in result { at < count }
+
+  // No written note is left out.
+  claim every at in 0..count { result.has(at) }
+
+  var order = List<Size>(), next: Size = 0
+  for section in sections {
+    order.append(span(next, section.first))
+    order.append(span(section.first, section.end))
+    order.append(span(section.first, section.ending))
+    next = section.end
+  }
+
+  order + span(next, count)
+}
+
+fn span(first: Size, end: Size) -> List<Size> { List.filled_by(end - first, at => first + at) }

@@ -8,18 +8,29 @@ import ./hand { Grip }
 import ./instrument { Instrument }
 import ./melody { Event }
 import ./ringing { can_sound_together, find_ring_ends, frees_hand_for, rings_until }
-import ./tune { Tune }
+import ./repeats { called_for, play_order }
+import ./tune { Tune, is_written_out }
 
 pub type Score {
-  pub readonly tune: Tune,
-  pub readonly steps: List<Step>,      // One for each of the tune's events.
-  pub readonly ring_ends: List<Size>,  // For each step, the later one at which its note stops.
+  pub readonly written: Tune,
+  pub readonly written_steps: List<Step>,  // One for each written event. The pages show these.
+  pub readonly order: List<Size>,          // For each event as it's played, the written one.
+  pub readonly tune: Tune,                 // As it's played, with its repeats written out.
+  pub readonly steps: List<Step>,          // One for each of the tune's events.
+  pub readonly ring_ends: List<Size>,      // For each step, the later one at which its note stops.
 }
   claim @steps.size == @tune.events.size == @ring_ends.size
+  claim @written_steps.size == @written.events.size
+  // She hears exactly the notes that the signs call for, in order.
+  claim @order == called_for(@written.sections, @written.events.size)
+  claim is_written_out(@tune, @written, @order)
+  // A note that she wrote once is fingered the same way each time.
+  claim every at, source in @order { @written_steps.get(source) == @steps[at] }
   // Each note is played at its written pitch and within reach, unless no string and fret has it.
   claim every at, step in @steps { is_faithful(step, @tune.events[at], @tune) }
+  claim every at, step in @written_steps { is_faithful(step, @written.events[at], @written) }
   // No other fingering has fewer awkward shifts.
-  claim is_smoothest(@steps, @tune)
+  claim if @written.sections.size == 0 { is_smoothest(@steps, @tune) }
   // A note rings until its string is plucked again or released, and no longer.
   claim every at, end in @ring_ends { rings_until(@steps, @tune, at, end) }
   // Nothing sounds during a rest that she wrote.
@@ -54,10 +65,14 @@ pub type Score {
     }
   }
 
-pub fn Score.new(take tune: Tune) -> Score {
-  claim identical(result.tune, old tune)
+pub fn Score.new(take written: Tune) -> Score {
+  claim identical(result.written, old written)
+  claim if result.written.sections.size == 0 { identical(result.tune, old written) }
 
-  steps = search(tune)
+  order = play_order(written.sections, written.events.size)
+  tune = written.written_out(order)
+  written_steps = search(written)
+  steps = order.map(at => written_steps[at])
   ring_ends = find_ring_ends(steps, tune)
   prove every at, end in ring_ends {
     every later in at + 1..steps.size { frees_hand_for(steps, tune, at, end, later) }
@@ -65,7 +80,7 @@ pub fn Score.new(take tune: Tune) -> Score {
     ringing.a_note_stops_in_time(steps, tune, at, end, later)
   }
 
-  Score { tune, steps, ring_ends }
+  Score { written, written_steps, order, tune, steps, ring_ends }
 }
 
 // How the hand arrives at each step.
@@ -130,23 +145,23 @@ pub spec fn names(message: Str, event: Event) -> Bool {
 
 // A line for each note that can't be played, which names it and says why.
 pub fn Score.complaints(self) -> List<Text> {
-  claim result.size == @steps.count(step => step is :unplayable)
-  claim result.size == unplayable_notes(@tune.events, @tune.instrument).size
-  claim every at, event in unplayable_notes(@tune.events, @tune.instrument) {
+  claim result.size == @written_steps.count(step => step is :unplayable)
+  claim result.size == unplayable_notes(@written.events, @written.instrument).size
+  claim every at, event in unplayable_notes(@written.events, @written.instrument) {
     names(result[at], event)
   }
 
   var lines = List<Text>()
-  for at, step in @steps {
-    invariant lines.size == unplayable_notes(@tune.events[..at], @tune.instrument).size
-    invariant every index, event in unplayable_notes(@tune.events[..at], @tune.instrument) {
+  for at, step in @written_steps {
+    invariant lines.size == unplayable_notes(@written.events[..at], @written.instrument).size
+    invariant every index, event in unplayable_notes(@written.events[..at], @written.instrument) {
       names(lines[index], event)
     }
 
     if step is not :unplayable { continue }
-    event = @tune.events[at]
+    event = @written.events[at]
     note = event.note else panic("an unplayable step has a note")
-    reason = @tune.instrument.why_unplayable(note.pitch)
+    reason = @written.instrument.why_unplayable(note.pitch)
     lines.push("{note.name} in bar {event.bar} (line {event.line}) can't be played: {reason}")
   }
 

@@ -1,4 +1,4 @@
-import ./pieces { Held, Piece, any_piece }
+import ./pieces { Held, Piece, any_piece, any_piece_with_repeats }
 import ./samples { one_string, open_g_banjo, score_of }
 
 test "a shift is easy after a beat of an open string or silence, and awkward after a pressed note" {
@@ -70,9 +70,9 @@ fn departures(steps: [Step], piece: Piece) -> List<Int> {
 }
 
 test "a pressed note rings until the hand sets off, unless something else stops it" (seed: u32) {
-  piece = any_piece(seed).with_open_strings(seed)
+  piece = each(any_piece(seed).with_open_strings(seed), any_piece_with_repeats(seed))
   score = score_of(piece.text())
-  leaving = departures(score.steps, piece)
+  leaving = departures(score.steps, piece.as_played())
   for at, step in score.steps {
     :play(held) = step else continue
     if held.fret == 0 { continue }
@@ -87,4 +87,18 @@ test "a pressed note rings until the hand sets off, unless something else stops 
 
     expect score.ring_ends[at] == (stop.map(offset => at + 1 + offset) else departure)
   }
+}
+
+test "the notes are played as the signs say, each with its one fingering" (seed: u32) {
+  piece = any_piece_with_repeats(seed)
+  score = score_of(piece.text())
+  expect score.tune.events.map(event => Text(event.note?.name else "rest"))
+    == piece.as_played().melody.map(written => written.name)
+  expect score.steps == piece.order().map(at => score.written_steps[at])
+}
+
+test "the counts follow the tune as played, but an unplayable note is named once" {
+  score = score_of(one_string + "|: C#4 B3 |1 C5 :|2 C#4")
+  expect score.summary()[1] == "6 notes, 2 shifts of the hand, 1 awkward."
+  expect score.complaints().size == 1
 }

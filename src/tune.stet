@@ -18,6 +18,19 @@ pub data Tune {
   sections: List<Section> = [],
 }
 
+// The same tune with no signs, and with its events in this order.
+pub fn Tune.written_out(self, order: [Size]) -> Tune {
+  Tune { ..self, events: order.map(at => @events[at]), sections: [] }
+}
+
+pub spec fn is_written_out(played: Tune, written: Tune, order: [Size]) -> Bool {
+  played.instrument == written.instrument
+    and played.reach == written.reach
+    and played.tempo == written.tempo
+    and played.events.size == order.size
+    and every at, source in order { written.events.get(source) == played.events[at] }
+}
+
 pub table Setting | wanted: Str {
   title           | "a line of text"
   strings         | "the open strings' notes, with string 1 last, as in G4@5 D3 G3 B3 D4"
