@@ -1,11 +1,34 @@
-// Breaks tablature into rows, for both the text and the picture.
+// Breaks tablature into rows and places its repeat signs, for both the text and the picture.
 import ./melody { Event }
+import ./tune { Tune }
 
 // The events from `first` up to but not including `end`.
 pub data Row { first: Size, end: Size }
 
 pub fn ends_bar(events: [Event], at: Size) -> Bool {
   at + 1 == events.size or events[at + 1].bar != events[at].bar
+}
+
+pub table Ending | label: Str {
+  first          | "1."
+  second         | "2."
+}
+
+// Whether an event is the first or the last of a section, and which ending it starts.
+pub data Signs { opens: Bool = false, closes: Bool = false, ending: Ending? = none }
+
+pub fn signs(tune: Tune) -> List<Signs> {
+  var found = List.filled(tune.events.size, Signs {})
+  for section in tune.sections {
+    found[section.first].opens = true
+    found[section.end - 1].closes = true
+    if section.ending < section.end {
+      found[section.ending].ending = :first
+      found[section.end].ending = :second
+    }
+  }
+
+  found
 }
 
 // Fills each row with as many whole bars as fit in `room`. A bar that's too long for a row is

@@ -2,15 +2,44 @@
 import ./pieces { Held, Piece, name_of }
 import ./score { Score }
 
-// `hand` is the last position that the row has shown.
+// `hand` is the last position that was shown on the way to the note.
 pub data Press { string: Int, fret: Int, finger: Int, hand: Int }
 
 pub type Action = open(string: Int) | press(Press) | rest | missing
 
-pub data Mark { name: Text, beats: Text, bar: Int, action: Action, is_awkward: Bool }
+// Whether a column has a repeat sign's dots before or after it, and any number that's over it.
+pub data Dots { before: Bool, after: Bool, ending: Text }
+
+pub data Mark {
+  name: Text,
+  beats: Text,
+  bar: Int,
+  action: Action,
+  shows_hand: Bool,
+  is_awkward: Bool,
+  dots: Dots,
+}
 
 // `labels` has those of each row's strings, and `sentences` has the text around the rows.
-pub data Reading { labels: List<List<Text>>, marks: List<Mark>, sentences: List<Text> }
+pub data Reading {
+  labels: List<List<Text>>,
+  marks: List<Mark>,
+  sentences: List<Text>,
+  row_starts: List<Int> = [],
+}
+
+// Where the hand is when it comes to the column after `marks`, which has `ending` over it.
+pub fn hand_after(marks: [Mark], ending: Str) -> Int? {
+  if ending == "2." {
+    first = try marks.find_last_where(mark => mark.dots.before)
+    end = try marks.find_last_where(mark => mark.dots.ending == "1.")
+    if hand_after(marks[first..end], "") is some(hand) { return hand }
+  }
+
+  last = try marks.last()
+  if last.action is :press(press) { return press.hand }
+  hand_after(marks[..marks.size - 1], last.dots.ending)
+}
 
 // Checks the page against the rules, and against the fingering that they were proved of.
 pub fn expect_faithful(reading: Reading, piece: Piece, score: Score) {
@@ -19,10 +48,21 @@ pub fn expect_faithful(reading: Reading, piece: Piece, score: Score) {
   expect reading.marks.map(mark => (mark.name, mark.beats, mark.bar))
     == piece.melody.map(written => (written.name, written.beats, written.bar))
   expect reading.marks.map(mark => mark.action) == actions_of(score)
+  for at, mark in reading.marks { expect mark.dots == dots_at(piece, at) }
   expect reading.sentences.has(heading_of(piece))
   expect_playable(reading.marks, piece)
   expect_shifts_shown(reading, piece)
   expect reading.sentences.filter(line => line.starts_with("? ")) == complaints_about(piece)
+}
+
+fn dots_at(piece: Piece, at: Int) -> Dots {
+  sign = piece.sign_at(at) else ""
+  is_understood = at == 0 and piece.signs.first() is some(first) and first.word != "|:"
+  Dots {
+    before: is_understood or sign.ends_with(":"),
+    after: (piece.sign_at(at + 1) else "").starts_with(":"),
+    ending: if sign == "|1" { "1." } else if sign == ":|2" { "2." } else { "" },
+  }
 }
 
 fn heading_of(piece: Piece) -> Text {
@@ -36,7 +76,7 @@ fn heading_of(piece: Piece) -> Text {
 }
 
 fn actions_of(score: Score) -> List<Action> {
-  score.steps.map(step => match step {
+  score.written_steps.map(step => match step {
     :play(grip) if grip.fret == 0 => :open(grip.string)
     :play(grip) => :press(Press {
       string: grip.string,
@@ -67,22 +107,28 @@ fn expect_playable(marks: [Mark], piece: Piece) {
 
 // A ! is wherever the hand hasn't the time to reach a pressed note, and the summary adds them up.
 fn expect_shifts_shown(reading: Reading, piece: Piece) {
-  var last: Held? = none, shifts = 0
-  for at, mark in reading.marks {
-    if mark.action is :press(press) {
-      held = Held { at, position: press.hand }
-      expect mark.is_awkward == piece.is_awkward(last, held)
-      if last is some(from) and from.position != press.hand { shifts += 1 }
-      last = held
-    } else {
-      expect not mark.is_awkward
-    }
+  var last: Held? = none, shifted = List<Int>(), awkward = List<Int>()
+  played = piece.as_played()
+  for at, source in piece.order() {
+    :press(press) = reading.marks[source].action else continue
+    held = Held { at, position: press.hand }
+    if played.is_awkward(last, held) { awkward.push(source) }
+    if last is some(from) and from.position != press.hand { shifted.push(source) }
+    last = held
   }
 
-  notes = reading.marks.count(mark => mark.action != :rest).with_noun("note", "notes")
-  moves = shifts.with_noun("shift", "shifts")
-  awkward = reading.marks.count(mark => mark.is_awkward)
-  expect reading.sentences.has("{notes}, {moves} of the hand, {awkward} awkward.")
+  var is_row_new = true
+  for at, mark in reading.marks {
+    if reading.row_starts.has(at) { is_row_new = true }
+    is_first_pressed = is_row_new and mark.action is :press(_)
+    if is_first_pressed { is_row_new = false }
+    expect mark.shows_hand == (is_first_pressed or shifted.has(at))
+    expect mark.is_awkward == awkward.has(at)
+  }
+
+  notes = played.melody.count(written => written.pitch is not none).with_noun("note", "notes")
+  moves = shifted.size.with_noun("shift", "shifts")
+  expect reading.sentences.has("{notes}, {moves} of the hand, {awkward.size} awkward.")
 }
 
 fn complaints_about(piece: Piece) -> List<Text> {

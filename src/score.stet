@@ -111,6 +111,27 @@ pub fn Score.shifts(self) -> List<Shift> {
   shifts
 }
 
+// For each written note, the hardest of the ways that the hand arrives at it.
+pub fn Score.written_shifts(self) -> List<Shift> {
+  claim result.size == @written_steps.size
+  claim every source, shift in result {
+    (shift != :stay) == any at, each in @order { each == source and frets_shifted(@steps, at) != 0 }
+  }
+
+  claim every source, shift in result {
+    (shift == :awkward)
+      == any at, each in @order { each == source and is_awkward(@steps, @tune, at) }
+  }
+
+  var hardest = List.filled(@written_steps.size, Shift.stay)
+  for at, shift in @shifts() {
+    source = @order[at]
+    if shift == :awkward or hardest[source] == :stay { hardest[source] = shift }
+  }
+
+  hardest
+}
+
 // Two lines that say what the fingering is for, and how hard it is.
 pub fn Score.summary(self) -> List<Text> {
   claim result.size == 2

@@ -1,5 +1,5 @@
 import ./pieces { any_piece }
-import ./player { Action, Mark, Press, Reading, expect_faithful }
+import ./player { Action, Dots, Mark, Press, Reading, expect_faithful }
 import ./samples { leap, one_string, open_g_banjo, score_of }
 
 fn elements(svg: Str, class: Str) -> List<Text> {
@@ -173,6 +173,7 @@ fn read_picture(svg: Str) -> Reading {
       row.shapes.first_where(shape => shape.y == line.y + 5 and shape.x < line.x)?.text else ""
     }))
 
+    reading.row_starts.push(reading.marks.size)
     for column in row.columns {
       bar_lines =
         row.shapes.count(each => each.class == "bar" and row.lines[0].x < each.x < column.x)
@@ -181,7 +182,9 @@ fn read_picture(svg: Str) -> Reading {
         beats: row.beside("beats", column.x),
         bar: row.bar + bar_lines,
         action: row.action_at(column.x),
+        shows_hand: row.beside("hand", column.x) != "",
         is_awkward: row.beside("hand", column.x).ends_with("!"),
+        dots: Dots { before: false, after: false, ending: "" },
       })
     }
   }

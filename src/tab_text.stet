@@ -1,7 +1,7 @@
 // Tablature as plain text.
 import ./effort { Shift }
 import ./fingering { Step }
-import ./layout { Row, ends_bar }
+import ./layout { Row, Signs, ends_bar }
 import ./melody { Event, beats_text, ticks_per_beat }
 import ./score { Score }
 
@@ -9,12 +9,24 @@ const page_width = 80
 const margin_width = 9
 
 // What's printed for one event. `width` leaves out the bar line.
-data Column { name: Text, beats: Text, step: Step, shift: Shift, width: Int, ends_bar: Bool }
+data Column {
+  name: Text,
+  beats: Text,
+  step: Step,
+  shift: Shift,
+  width: Int,
+  ends_bar: Bool,
+  signs: Signs,
+}
 
 pub fn render(score: Score) -> Text {
-  events = score.tune.events
-  shifts = score.shifts()
-  columns = List.filled_by(events.size, at => column(events, at, score.steps[at], shifts[at]))
+  events = score.written.events
+  shifts = score.written_shifts()
+  signs = layout.signs(score.written)
+  columns = List.filled_by(
+    events.size,
+    at => column(events, at, score.written_steps[at], shifts[at], signs[at]),
+  )
   widths = columns.map(each => each.width + if each.ends_bar { 2 } else { 0 })
 
   var lines = List<Text>()
@@ -35,7 +47,7 @@ pub fn render(score: Score) -> Text {
   lines.join("\n") + "\n"
 }
 
-fn column(events: [Event], at: Size, step: Step, shift: Shift) -> Column {
+fn column(events: [Event], at: Size, step: Step, shift: Shift, signs: Signs) -> Column {
   event = events[at]
   name = event.note?.name else "rest"
   beats = beats_text(event.length)
@@ -51,15 +63,17 @@ fn column(events: [Event], at: Size, step: Step, shift: Shift) -> Column {
 
   hand = hand_mark(step, shift, is_first_pressed: false)
   width = max(room, max(name.char_count(), max(beats.size, hand.size)) + 1)
-  Column { name, beats, step, shift, width, ends_bar: ends_bar(events, at) }
+  Column { name, beats, step, shift, width, ends_bar: ends_bar(events, at), signs }
 }
 
 fn row_lines(score: Score, row: Row, columns: [Column]) -> List<Text> {
-  var lines: List<Text> = [
-    "bar {score.tune.events[row.first].bar}",
-    label_line("note", columns, at => columns[at].name),
-    label_line("beats", columns, at => columns[at].beats),
-  ]
+  var lines: List<Text> = ["bar {score.written.events[row.first].bar}"]
+  if columns.any(each => each.signs.ending is not none) {
+    lines.push(label_line("ending", columns, at => columns[at].signs.ending?.label else ""))
+  }
+
+  lines.push(label_line("note", columns, at => columns[at].name))
+  lines.push(label_line("beats", columns, at => columns[at].beats))
 
   for index, string in score.tune.instrument.strings {
     lines.push(string_line("{index + 1} {string.open.name}", index, columns))
@@ -106,10 +120,18 @@ fn string_line(title: Str, string: Size, columns: [Column]) -> Text {
       :unplayable => "?"
     }
 
+    if each.signs.opens { end_with_dots(edit line) }
     line.add(mark.pad_end(each.width, '-'))
+    if each.signs.closes { end_with_dots(edit line) }
     if each.ends_bar { line.add("|-") }
   }
 
   if line.ends_with("|-") { line.truncate(line.size - 1) }
   line
+}
+
+// A repeat sign's dots take the place of the last dash.
+fn end_with_dots(edit line: Text) {
+  line.truncate(line.size - 1)
+  line.add(":")
 }

@@ -1,5 +1,5 @@
-import ./pieces { Piece, any_piece, random_piece }
-import ./player { Action, Mark, Press, Reading, expect_faithful }
+import ./pieces { Piece, any_piece, any_piece_with_repeats, random_piece }
+import ./player { Action, Dots, Mark, Press, Reading, expect_faithful, hand_after }
 import ./samples { note, open_g_banjo, score_of }
 
 // Reads the pitches off printed tablature as a player would, from the string lines alone.
@@ -52,24 +52,56 @@ fn cell(line: [Char], column: Int) -> Text {
 
 // Reads down from each note's name. She may start at any row, so nothing carries over from another.
 fn read_row(row: Str, edit reading: Reading) {
-  lines = row.lines().map(line => line.char_list())
+  var texts = row.lines(), endings = List<Char>()
+  if texts[1].starts_with("ending") {
+    endings = texts.remove(1).char_list()
+    expect endings.has('.')
+  }
+
+  lines = texts.map(line => line.char_list())
   [heading, notes, beats, ..] = lines else panic("a row has its names and beats")
   [.., fingers, hands] = lines else panic("a row has its fingers and hand")
   strings = lines[3..lines.size - 2]
-  reading.labels.push(row.lines()[3..lines.size - 2].map(line => Text(line.cut('|').0.trim())))
+  reading.labels.push(texts[3..lines.size - 2].map(line => Text(line.cut('|').0.trim())))
 
   var bar = cell(heading, 4).to_int() else panic("a row starts with its bar")
-  var hand: Int? = none
+  var has_position = false
+  reading.row_starts.push(reading.marks.size)
   for column in 9..strings[0].size {
     if strings[0][column] == '|' { bar += 1 }
     name = cell(notes, column)
     if name.is_empty() or notes[column - 1] != ' ' { continue }
     position = cell(hands, column)
-    if not position.is_empty() { hand = position.trim_suffix("!").to_int() }
+    shows_hand = not position.is_empty()
+    dots = read_dots(strings, notes, column, cell(endings, column))
+    carried = if has_position { hand_after(reading.marks, dots.ending) } else { none }
+    hand = position.trim_suffix("!").to_int() else carried
+    if shows_hand { has_position = true }
     action = read_action(strings.map(line => cell(line, column)), cell(fingers, column), hand)
     is_awkward = position.ends_with("!")
-    reading.marks.push(Mark { name, beats: cell(beats, column), bar, action, is_awkward })
+    reading.marks.push(Mark {
+      name,
+      beats: cell(beats, column),
+      bar,
+      action,
+      shows_hand,
+      is_awkward,
+      dots,
+    })
   }
+}
+
+fn read_dots(strings: [List<Char>], notes: [Char], column: Int, ending: Str) -> Dots {
+  var next = column + cell(notes, column).char_count()
+  while next < strings[0].size and (notes.get(next) else ' ') == ' ' { next += 1 }
+  found = strings.map(line => Dots {
+    before: line[column - 2] == '|' and line[column - 1] == ':',
+    after: line[column..next].find('|') is some(bar) and line[column + bar - 1] == ':',
+    ending,
+  })
+
+  expect found.all(dots => dots == found[0])
+  found[0]
 }
 
 fn read_action(frets: [Text], finger: Str, hand: Int?) -> Action {
@@ -104,7 +136,8 @@ fn read_page(tab: Str) -> Reading {
 }
 
 test "every row can be played as it's printed, on any instrument and with any reach" (seed: u32) {
-  piece = each(any_piece(seed), any_piece(seed).with_open_strings(seed))
+  piece =
+    each(any_piece(seed), any_piece(seed).with_open_strings(seed), any_piece_with_repeats(seed))
   score = score_of(piece.text())
   expect_faithful(read_page(render(score)), piece, score)
 }
