@@ -3,7 +3,7 @@ import markup
 import unicode/wrapping
 import ./effort { Shift }
 import ./hand { Grip }
-import ./layout { Row, ends_bar }
+import ./layout { Ending, Row, Signs, ends_bar }
 import ./melody { Event, beats_text, ticks_per_beat }
 import ./score { Score }
 
@@ -14,9 +14,13 @@ const staff_right = page_width - margin
 const bar_padding = 24  // From a bar line to the next note.
 const string_gap = 24
 const above_staff = 62
+const ending_height = 20  // What a row needs above that, if an ending starts in it.
 const below_staff = 76
 const line_height = 20
 const title_row_chars = 30  // This many fit across the page, even if each is a W.
+
+// Repeat signs have their color on each shape, so a tune without them carries no styles for them.
+const ink = "#26221c"
 
 const style: Html = embed "tab_style.html"
 const finger_names: List<Text> = ["open string", "1 index", "2 middle", "3 ring", "4 little"]
@@ -25,26 +29,34 @@ const finger_names: List<Text> = ["open string", "1 index", "2 middle", "3 ring"
 // edge of the last.
 data Staff { row: Row, top: Int, bottom: Int, edges: List<Int> }
 
-fn Staff.x(self, at: Size) -> Int { @edges[at - @row.first] + bar_padding }
+fn Staff.edge(self, at: Size) -> Int { @edges[at - @row.first] }
+fn Staff.x(self, at: Size) -> Int { @edge(at) + bar_padding }
 fn Staff.y(self, string: Size) -> Int { @top + string * string_gap }
 fn Staff.right(self) -> Int { @edges[@edges.size - 1] }
 
 pub fn render(score: Score) -> Text {
-  events = score.tune.events
-  shifts = score.shifts()
+  events = score.written.events
+  shifts = score.written_shifts()
+  signs = layout.signs(score.written)
+  band_ends = find_band_ends(score)
   widths = List.filled_by(events.size, at => event_width(events, at))
 
   var parts = List<Html>(), y = heading(edit parts, score)
   var ringing = List<Size>()
   for row in layout.rows(events, widths, staff_right - staff_left) {
+    if signs[row.first..row.end].any(each => each.ending is not none) { y += ending_height }
     top = y + above_staff
     bottom = top + (score.tune.instrument.strings.size - 1) * string_gap
     staff = Staff { row, top, bottom, edges: edges(widths[row.first..row.end]) }
 
-    ringing.retain(at => score.ring_ends[at] > row.first)
+    ringing.retain(at => band_ends[at] > row.first)
     for at in row.first..row.end { ringing.push(at) }
-    for at in ringing { parts.push(ring_band(score, staff, at)) }
+    for at in ringing {
+      parts.push(ring_band(score, staff, at, band_ends[at], signs))
+    }
+
     draw_lines(edit parts, score, staff)
+    draw_signs(edit parts, events, staff, signs)
     for at in row.first..row.end { parts.push(event_marks(score, staff, at)) }
     draw_hand(edit parts, score, staff, shifts)
     y = bottom + below_staff
@@ -126,12 +138,33 @@ fn title_rows(title: Str) -> List<Text> {
   rows
 }
 
+// For each written note, the written step that stops it the first time that it's played, or the end
+// of a section that closes before then.
+fn find_band_ends(score: Score) -> List<Size> {
+  sections = score.written.sections
+  var ends = List<Size>()
+  for at, source in score.order {
+    if source < ends.size { continue }
+    end = source + score.ring_ends[at] - at
+    closing = sections.get(sections.partition_point(section => section.end <= source))
+    ends.push(if closing is some(section) { min(end, section.end) } else { end })
+  }
+
+  ends
+}
+
 // The band runs from the note, which may be in an earlier row, to the step that stops it.
-fn ring_band(score: Score, staff: Staff, at: Size) -> Html {
-  :play(grip) = score.steps[at] else return ""
-  end = score.ring_ends[at]
+fn ring_band(score: Score, staff: Staff, at: Size, end: Size, signs: [Signs]) -> Html {
+  :play(grip) = score.written_steps[at] else return ""
   from = if at < staff.row.first { staff_left } else { staff.x(at) }
-  until = if end < staff.row.end { staff.x(end) - 13 } else { staff.right() }
+  until = if end >= staff.row.end {
+    staff.right()
+  } else if signs[end - 1].closes {
+    staff.edge(end)
+  } else {
+    staff.x(end) - 13
+  }
+
   y = staff.y(grip.string) - 4
   "<rect class='band finger{grip.finger}' x='{from}' y='{y}' width='{until - from}' height='8'/>\n"
 }
@@ -146,7 +179,7 @@ fn draw_lines(edit parts: List<Html>, score: Score, staff: Staff) {
       """)
   }
 
-  events = score.tune.events
+  events = score.written.events
   parts.push("""
     <text class="left faint" x="{margin}" y="{staff.top - 36}">bar {events[staff.row.first].bar}</text>
     <text class="left faint" x="{margin}" y="{staff.top - 20}">beats</text>
@@ -155,9 +188,7 @@ fn draw_lines(edit parts: List<Html>, score: Score, staff: Staff) {
     {bar_line(staff, staff_left)}
     """)
   for at in staff.row.first..staff.row.end {
-    if ends_bar(events, at) {
-      parts.push(bar_line(staff, staff.edges[at + 1 - staff.row.first]))
-    }
+    if ends_bar(events, at) { parts.push(bar_line(staff, staff.edge(at + 1))) }
   }
 }
 
@@ -165,11 +196,74 @@ fn bar_line(staff: Staff, x: Int) -> Html {
   "<line class='bar' x1='{x}' y1='{staff.top - 4}' x2='{x}' y2='{staff.bottom + 4}'/>\n"
 }
 
+fn draw_signs(edit parts: List<Html>, events: [Event], staff: Staff, signs: [Signs]) {
+  for at in staff.row.first..staff.row.end {
+    if signs[at].opens { parts.push(repeat_bar(staff, staff.edge(at), inward: 1)) }
+    if signs[at].closes {
+      parts.push(repeat_bar(staff, staff.edge(at + 1), inward: -1))
+    }
+
+    if signs[at].ending is some(ending) {
+      parts.push(ending_bracket(ending, at, events, staff, signs))
+    }
+  }
+}
+
+// A thick line at x, and then a thin one and two dots. `inward` is 1 if the section is to the
+// right, and -1 if it's to the left.
+fn repeat_bar(staff: Staff, x: Int, inward: Int) -> Html {
+  (thin, dots) = (x + 5 * inward, x + 10 * inward)
+  middle = (staff.top + staff.bottom) / 2
+  (top, bottom) = (min(staff.top - 4, middle - 12), max(staff.bottom + 4, middle + 12))
+
+  // The dots mustn't be on a string's line.
+  gaps = (staff.bottom - staff.top) / string_gap
+  offset = if gaps < 2 {
+    string_gap / 4
+  } else if gaps % 2 == 0 {
+    string_gap / 2
+  } else {
+    string_gap
+  }
+
+  """
+    <line class="repeat thick" x1="{x}" y1="{top}" x2="{x}" y2="{bottom}" stroke="{ink}" stroke-width="4"/>
+    <line class="repeat thin" x1="{thin}" y1="{top}" x2="{thin}" y2="{bottom}" stroke="{ink}"/>
+    <circle class="repeat" cx="{dots}" cy="{middle - offset}" r="2.5" fill="{ink}"/>
+    <circle class="repeat" cx="{dots}" cy="{middle + offset}" r="2.5" fill="{ink}"/>
+
+    """
+}
+
+// A first ending's bracket hooks down where its section closes, and a second's covers one bar.
+// Neither goes on into the next row.
+fn ending_bracket(
+  ending: Ending,
+  first: Size,
+  events: [Event],
+  staff: Staff,
+  signs: [Signs],
+) -> Html {
+  var last = first
+  while last + 1 < staff.row.end and not signs[last].closes {
+    if ending == :second and ends_bar(events, last) { break }
+    last += 1
+  }
+
+  (from, y) = (staff.edge(first) + 3, staff.top - 70)
+  hook = if signs[last].closes { 16 } else { 0 }
+  """
+    <path class="ending" d="M{from} {y + 16}V{y}H{staff.edge(last + 1) - 3}V{y + hook}" fill="none" stroke="{ink}"/>
+    <text class="ending" x="{staff.x(first)}" y="{y + 15}">{ending.label}</text>
+
+    """
+}
+
 fn event_marks(score: Score, staff: Staff, at: Size) -> Html {
-  event = score.tune.events[at]
+  event = score.written.events[at]
   name = event.note?.name else "rest"
   x = staff.x(at)
-  marks: Html = match score.steps[at] {
+  marks: Html = match score.written_steps[at] {
     :play(grip) => grip_marks(grip, staff, x)
     :rest => ""
     :unplayable => """
@@ -207,9 +301,9 @@ data Stay { position: Int, shift: Shift, first: Size, last: Size }
 fn draw_hand(edit parts: List<Html>, score: Score, staff: Staff, shifts: [Shift]) {
   var stays = List<Stay>()
   for at in staff.row.first..staff.row.end {
-    :play(grip) = score.steps[at] else continue
+    :play(grip) = score.written_steps[at] else continue
     if grip.is_open() { continue }
-    if stays.last()?.position != grip.position {
+    if stays.last()?.position != grip.position or shifts[at] != :stay {
       stays.push(Stay { position: grip.position, shift: shifts[at], first: at, last: at })
     }
 
@@ -217,13 +311,23 @@ fn draw_hand(edit parts: List<Html>, score: Score, staff: Staff, shifts: [Shift]
   }
 
   y = staff.bottom + 41
-  for stay in stays {
+  for index, stay in stays {
     from = staff.x(stay.first) - 11
     until = staff.x(stay.last) + 11
     mark = if stay.shift == :awkward { "!" } else { "" }
+
+    // A second ending may carry on in the position from before the first, with no shift to show.
+    label: Html = if stay.shift == :stay and index > 0 {
+      ""
+    } else {
+      """
+        <text class="{stay.shift.name}" x="{staff.x(stay.first)}" y="{y + 15}">{stay.position}{mark}</text>
+        """
+    }
+
     parts.push("""
       <path class="bracket {stay.shift.name}" d="M{from} {y - 5}V{y}H{until}V{y - 5}"/>
-      <text class="{stay.shift.name}" x="{staff.x(stay.first)}" y="{y + 15}">{stay.position}{mark}</text>
+      {label}
 
       """)
   }

@@ -1,5 +1,5 @@
-import ./pieces { any_piece }
-import ./player { Action, Dots, Mark, Press, Reading, expect_faithful }
+import ./pieces { any_piece, any_piece_with_repeats }
+import ./player { Action, Dots, Mark, Press, Reading, expect_faithful, hand_after }
 import ./samples { leap, one_string, open_g_banjo, score_of }
 
 fn elements(svg: Str, class: Str) -> List<Text> {
@@ -112,7 +112,10 @@ fn drawn_rows(shapes: [Shape]) -> List<Drawn> {
   starts = shapes.filter(shape => shape.text.starts_with("bar "))
   ends = shapes.filter(shape => shape.text == "hand")
   List.filled_by(starts.size, at => {
-    inside = shapes.filter(shape => starts[at].y <= shape.y <= ends[at].y)
+    inside = shapes.filter(
+      shape => starts[at].y <= shape.y <= ends[at].y
+        or (shape.class == "ending" and 0 < starts[at].y - shape.y < 40)
+    )
     lines = inside.filter(shape => shape.class == "string").sorted_by(line => line.y)
     Drawn {
       bar: starts[at].text[4..].to_int() else panic("a row starts with its bar"),
@@ -129,15 +132,30 @@ fn Drawn.beside(self, label: Str, x: Int) -> Text {
   @shapes.filter(shape => shape.x == x and shape.y == y).map(shape => shape.text).join(" ")
 }
 
-// A bracket's position is written under its first note.
-fn Drawn.position_at(self, x: Int) -> Int? {
+// A bracket's position is written under its first note, unless the hand is `carried` there.
+fn Drawn.position_at(self, x: Int, carried: Int?) -> Int? {
   [bracket] = @shapes.filter(each => each.class.starts_with("bracket") and each.x < x < each.right)
     else return none
   first = try @columns.first_where(column => column.x > bracket.x)
-  @beside("hand", first.x).trim_suffix("!").to_int()
+  @beside("hand", first.x).trim_suffix("!").to_int() else carried
 }
 
-fn Drawn.action_at(self, x: Int) -> Action {
+// Whether the nearest bar line on this side of x is a double one with two dots, which face x.
+fn Drawn.has_dots(self, x: Int, side: Int) -> Bool {
+  beside = (@shapes.filter(shape => shape.class.starts_with("repeat")) + @columns)
+    .filter(shape => (shape.x - x) * side > 0)
+    .sorted_by(shape => (shape.x - x) * side)
+    .first_items(4)
+    .map(shape => shape.class)
+  beside.join(",") == "repeat,repeat,repeat thin,repeat thick"
+}
+
+fn Drawn.dots_at(self, x: Int) -> Dots {
+  number = @shapes.first_where(shape => shape.class == "ending" and shape.x == x)
+  Dots { before: @has_dots(x, -1), after: @has_dots(x, 1), ending: number?.text else "" }
+}
+
+fn Drawn.action_at(self, x: Int, carried: Int?) -> Action {
   frets = @shapes.filter(shape => shape.x == x and shape.class.starts_with("fret"))
   finger = @beside("finger", x)
   if frets.is_empty() and finger == "" { return :rest }
@@ -154,7 +172,7 @@ fn Drawn.action_at(self, x: Int) -> Action {
     string,
     fret: fret.text.to_int() else panic("a fret is a number"),
     finger: finger.to_int() else panic("a pressed note has a finger"),
-    hand: @position_at(x) else panic("a pressed note has one bracket"),
+    hand: @position_at(x, carried) else panic("a pressed note has one bracket"),
   })
 }
 
@@ -177,14 +195,15 @@ fn read_picture(svg: Str) -> Reading {
     for column in row.columns {
       bar_lines =
         row.shapes.count(each => each.class == "bar" and row.lines[0].x < each.x < column.x)
+      dots = row.dots_at(column.x)
       reading.marks.push(Mark {
         name: column.text,
         beats: row.beside("beats", column.x),
         bar: row.bar + bar_lines,
-        action: row.action_at(column.x),
+        action: row.action_at(column.x, hand_after(reading.marks, dots.ending)),
         shows_hand: row.beside("hand", column.x) != "",
         is_awkward: row.beside("hand", column.x).ends_with("!"),
-        dots: Dots { before: false, after: false, ending: "" },
+        dots,
       })
     }
   }
@@ -193,7 +212,8 @@ fn read_picture(svg: Str) -> Reading {
 }
 
 test "every row can be played as it's drawn, on any instrument and with any reach" (seed: u32) {
-  piece = each(any_piece(seed), any_piece(seed).with_open_strings(seed))
+  piece =
+    each(any_piece(seed), any_piece(seed).with_open_strings(seed), any_piece_with_repeats(seed))
   score = score_of(piece.text())
   expect_faithful(read_picture(render(score)), piece, score)
 }
@@ -209,12 +229,16 @@ fn bands_drawn(svg: Str) -> List<List<(Int, Text)>> {
 }
 
 test "under each note, there's one band on each string that rings, and no other" (seed: u32) {
-  score = score_of(any_piece(seed).text())
-  var ringing = List.filled(score.steps.size, List<(Int, Text)>())
+  piece = each(any_piece(seed), any_piece_with_repeats(seed))
+  score = score_of(piece.text())
+  order = piece.order()
+  var ringing = List.filled(piece.melody.size, List<(Int, Text)>())
   for at, step in score.steps {
     :play(grip) = step else continue
-    for during in at..score.ring_ends[at] {
+    if order.find(order[at]) != at { continue }
+    for during in order[at..score.ring_ends[at]] {
       ringing[during].push((grip.string, "band finger{grip.finger}"))
+      if piece.sign_at(during + 1) is some(sign) and sign.starts_with(":") { break }
     }
   }
 
@@ -226,4 +250,19 @@ test "a pressed note's band ends where the hand sets off" {
   svg = render(score_of(leap + "tempo: {tempo}"))
   expect bands_drawn(svg).count(bands => bands.any(band => band.0 == 3)) == notes
   expect elements(svg, "bracket {mark}").size == 1
+}
+
+test "a band stops at the bar line that closes its section" {
+  shapes = shapes_of(render(score_of(open_g_banjo + "G4 |: B3 {each(":|", "|1 D4 :|2")} G3")))
+  closing = shapes.last_where(shape => shape.class == "repeat thick")?.x
+  bands = shapes.filter(shape => shape.class.starts_with("band"))
+  expect bands.size > 2 and bands[..bands.size - 1].all(band => band.right == closing)
+}
+
+test "a repeat's dots are clear of the strings' lines" {
+  strings = "G3 ".repeat(each(1..8))
+  shapes = shapes_of(render(score_of("strings: {strings}\nfrets: 5\nreach: 4\nG3 :|")))
+  dots = shapes.filter(shape => shape.class == "repeat")
+  lines = shapes.filter(shape => shape.class == "string")
+  expect dots.size == 4 and dots.all(dot => lines.all(line => (line.y - dot.y).abs() > 4))
 }
