@@ -211,3 +211,35 @@ test "of the fingerings with the fewest awkward shifts, it takes one of least ef
     expect cost == least_cost(edit steps, options, piece, score.tune)
   }
 }
+
+fn cost_as_played(steps: [Step], order: [Int], played: Piece, tune: Tune) -> Cost {
+  taken = order.map(at => steps[at])
+  var cost = Cost {}
+  for at in 0..taken.size { cost = cost.plus(step_cost(taken, at, played, tune)) }
+  cost
+}
+
+test "with repeats, it takes the cheapest of those that play open whatever they can" {
+  for seed in 0..600 {
+    drawn = random_piece(seed, max_strings: 3, max_frets: 16, max_notes: 6)
+    varied = if seed % 2 == 0 { drawn.with_open_strings(seed) } else { drawn }
+    piece = Piece { ..varied, reach: 1 + seed % 3 }.with_repeats(seed, longest: 3)
+    score = score_of(piece.text())
+    options = score.written.events.map(event => {
+      all = grips_for(event, score.tune) else return List.filled(1, Step.rest)
+      open = all.first_where(grip => grip.is_open())
+      all.filter(grip => open is none or grip == open).map(grip => Step.play(grip))
+    })
+
+    // Trying every fingering of more would take too long.
+    if options.count(ways => ways.size > 1) > 4 { continue }
+    var rivals: List<List<Step>> = [[]]
+    for ways in options {
+      rivals = rivals.flat_map(start => ways.map(step => start + [step]))
+    }
+
+    (order, played) = (piece.order(), piece.as_played())
+    expect cost_as_played(score.written_steps, order, played, score.tune)
+      == rivals.map(rival => cost_as_played(rival, order, played, score.tune)).min()
+  }
+}

@@ -120,6 +120,37 @@ pub fn Piece.as_played(self) -> Piece {
   Piece { ..self, melody: @order().map(at => @melody[at]), signs: [] }
 }
 
+// Tries every hand position for every written note, and playing it open, and follows the signs.
+pub fn Piece.fewest_awkward_as_played(self) -> Int {
+  var fingerings: List<List<Int?>> = [[]]
+  for written in @melody {
+    frets = @frets_for(written.pitch)
+    var positions = List<Int?>()
+    if frets.is_empty() or frets.has(0) { positions.push(none) }
+    for position in 1..=@frets {
+      if frets.any(fret => position <= fret < position + @reach) { positions.push(position) }
+    }
+
+    fingerings = fingerings.flat_map(start => positions.map(position => start + [position]))
+  }
+
+  (played, order) = (@as_played(), @order())
+  counts = fingerings.map(positions => played.awkward_shifts(order.map(at => positions[at])))
+  counts.min() else panic("each note has a way")
+}
+
+// `positions` has the hand's position for each pressed note.
+fn Piece.awkward_shifts(self, positions: [Int?]) -> Int {
+  var last: Held? = none, count = 0
+  for at, pressed in positions {
+    held = Held { at, position: pressed else continue }
+    if @is_awkward(last, held) { count += 1 }
+    last = held
+  }
+
+  count
+}
+
 // The tune's file. Bar n is on line n + 4.
 pub fn Piece.text(self) -> Text {
   tuning = @strings.reversed().map(string => "{name_of(string.open)}@{string.nut}").join(" ")

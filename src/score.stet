@@ -8,6 +8,7 @@ import ./hand { Grip }
 import ./instrument { Instrument }
 import ./melody { Event }
 import ./ringing { can_sound_together, find_ring_ends, frees_hand_for, rings_until }
+import ./repeat_fingering { search_with_repeats }
 import ./repeats { called_for, play_order }
 import ./tune { Tune, is_written_out }
 
@@ -71,7 +72,12 @@ pub fn Score.new(take written: Tune) -> Score {
 
   order = play_order(written.sections, written.events.size)
   tune = written.written_out(order)
-  written_steps = search(written)
+  written_steps = if written.sections.is_empty() {
+    search(tune)
+  } else {
+    search_with_repeats(written, tune, order)
+  }
+
   steps = order.map(at => written_steps[at])
   ring_ends = find_ring_ends(steps, tune)
   prove every at, end in ring_ends {

@@ -1,0 +1,23 @@
+import ./pieces { Piece, random_piece }
+import ./samples { score_of }
+
+fn awkward_shifts_chosen(piece: Piece) -> Int {
+  score_of(piece.text()).shifts().count(shift => shift == :awkward)
+}
+
+test "no fingering that plays each written note one way has fewer awkward shifts" {
+  var shifting = 0, constrained = 0
+  for seed in 0..6000 {
+    drawn = random_piece(seed, max_strings: 3, max_frets: 16, max_notes: 8)
+    varied = if seed % 3 == 0 { drawn.with_open_strings(seed) } else { drawn }
+    piece =
+      Piece { ..varied, reach: min(varied.reach, 3) }.with_repeats(seed, longest: 1 + seed % 4)
+    fewest = piece.fewest_awkward_as_played()
+    expect awkward_shifts_chosen(piece) == fewest
+    if fewest > 0 { shifting += 1 }
+    if fewest > awkward_shifts_chosen(piece.as_played()) { constrained += 1 }
+  }
+
+  // The comparison would show little if a second fingering could never have done better.
+  expect shifting > 1000 and constrained > 20
+}
