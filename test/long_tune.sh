@@ -24,3 +24,14 @@ test "$(wc -c < long.wav)" -eq $((44 + 603 * 44100 * 2))
 
 timeout 60 "$PROGRAM" trill.txt > tab
 grep -q '^20,002 notes, .*, 0 awkward' tab
+
+# Over 2,000 written notes in sections of 64. These notes are on every string, so each has many ways.
+bar='A4:1/2 B4 C5 B4 C5 A4 C5 B4'
+{
+  printf 'strings: G4@5 D3 G3 B3 D4\nfrets: 22\nreach: 6\n'
+  yes "|: $bar | $bar | $bar | $bar | $bar | $bar |1 $bar :|2 $bar" | head -n 32
+} > repeats.txt
+
+timeout 10 "$PROGRAM" repeats.txt --svg repeats.svg > tab
+grep -q '^3,584 notes, .*, 0 awkward' tab
+test "$(grep -c 'class="fret on' repeats.svg)" -eq 2048
