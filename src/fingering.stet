@@ -79,6 +79,11 @@ pub spec fn is_smoothest(steps: [Step], tune: Tune) -> Bool {
   }
 }
 
+// The steps that are taken, if each written event has one of these every time that it's played.
+pub spec fn as_played(written_steps: [Step], order: [Size]) -> [Step] {
+  order.map(at => written_steps.get(at) else Step.rest)
+}
+
 // Returns the fingering with the fewest awkward shifts, and among those, the least effort.
 // `worth_keeping` says when the effort may be above the least.
 pub fn search(tune: Tune) -> List<Step> {

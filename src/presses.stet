@@ -3,15 +3,41 @@
 // Pressing a note that an open string has never saves an awkward shift: the hand would have at
 // least as far to go, in less time. So here those notes are always open, which settles how long the
 // hand has for every shift before any fret is chosen.
+part proofs/open_strings
+
 import ./effort { Approach, Cost, grip_cost, move_cost, shift_between }
-import ./fingering { Step, is_faithful }
+import ./fingering {
+  Step, as_played, awkward_shifts, has_time, is_faithful, is_fingering, last_pressed,
+  pressed_position, start_tick,
+}
 import ./hand { Grip, grips }
-import ./melody { Event }
-import ./tune { Tune }
+import ./instrument { Instrument }
+import ./melody { Event, ticks_per_beat }
+import ./tune { Tune, is_written_out }
+
+pub spec fn must_press(event: Event, instrument: Instrument) -> Bool {
+  event.note is some(note)
+    and instrument.can_play(note.pitch)
+    and every string in instrument.strings { string.open.pitch != note.pitch }
+}
+
+pub spec fn position_at(steps: [Step], at: Int) -> Int { pressed_position(steps, at) else 0 }
+
+// Whether these steps press the note just if they must, and then from every position that could.
+pub spec fn are_ways(steps: [Step], event: Event, tune: Tune) -> Bool {
+  is_pressed = must_press(event, tune.instrument)
+  steps.size > 0
+    and (every way in 0..steps.size { (pressed_position(steps, way) is not none) == is_pressed })
+    and every grip: Grip {
+      if is_pressed and is_faithful(:play(grip), event, tune) {
+        any way in 0..steps.size { position_at(steps, way) == grip.position }
+      }
+    }
+}
 
 // Either every way to press the event's note, or else its one step.
 pub fn ways_to_play(event: Event, tune: Tune) -> List<Step> {
-  claim result.size > 0
+  claim are_ways(result, event, tune)
   claim every step in result { is_faithful(step, event, tune) }
   claim every step in result {
     if step is :play(grip) { grip.suits_finger(tune.reach) }
@@ -21,6 +47,11 @@ pub fn ways_to_play(event: Event, tune: Tune) -> List<Step> {
   options = grips(tune.instrument, tune.reach, note.pitch)
   if options.is_empty() { return [:unplayable] }
   if options.first_where(grip => grip.is_open()) is some(open) { return [:play(open)] }
+  prove every index, string in tune.instrument.strings { string.open.pitch != note.pitch } by {
+    spec open = Grip { pitch: note.pitch, string: index, fret: 0, finger: 0, position: 1 }
+    prove not open.plays(tune.instrument, tune.reach, note.pitch)
+  }
+
   options.map(grip => Step.play(grip))
 }
 
@@ -35,11 +66,33 @@ pub data Press {
   open_after: Grip? = none,
 }
 
+// 1 if the hand hasn't the time to make the press, going between these positions, and otherwise 0.
+pub spec fn Press.awkwardness(self, from: Int, to: Int, tune: Tune) -> Int {
+  frets = (to - from).abs()
+  if frets > 0 and 20 * 60 * @free_ticks < frets * tune.tempo * ticks_per_beat { 1 } else { 0 }
+}
+
+pub spec fn awkward_presses(presses: [Press], steps: [Step], tune: Tune) -> Int {
+  presses.sum(
+    press => press.awkwardness(position_at(steps, press.from), position_at(steps, press.to), tune)
+  )
+}
+
 // `ways` has those of each written event, and `order` says which of them each played one is.
 pub fn find_presses(played: Tune, order: [Size], ways: [List<Step>]) -> List<Press> {
+  proved require every at, source in order {
+    source < ways.size and is_forced(played, at) == (pressed_position(ways[source], 0) is not none)
+  }
+
+  claim are_presses(result, played, order, order.size)
+
   var presses = List<Press>(), free_ticks = 0
   var approach = Approach.after_silence, open_before: Grip? = none
   for at, source in order {
+    invariant are_presses(presses, played, order, at)
+    invariant presses.last()?.to == order.get(last_forced(played, at))
+    invariant free_ticks == start_tick(played, at) - start_tick(played, last_forced(played, at) + 1)
+
     length = played.events[at].length
     step = ways[source][0]
     if step is :play(grip) and not grip.is_open() {
@@ -67,6 +120,12 @@ pub fn find_presses(played: Tune, order: [Size], ways: [List<Step>]) -> List<Pre
 
 // What the press costs, if its two notes are played by these steps.
 pub fn Press.cost(self, from: Step, to: Step, tune: Tune) -> Cost {
+  claim from is :play(a)
+    and to is :play(b)
+    and a.fret > 0
+    and b.fret > 0
+    and result.awkward_shifts == @awkwardness(a.position, b.position, tune)
+
   (held, grip) = (pressed_grip(from), pressed_grip(to))
   previous = @open_before.map(open => Grip { ..open, position: held.position }) else held
   shift = shift_between(held, grip, @free_ticks, tune.tempo)

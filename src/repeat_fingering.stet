@@ -8,11 +8,12 @@
 import ./effort { Cost }
 import ./fingering { Step, is_fingering }
 import ./presses { Press, find_presses, ways_to_play }
-import ./tune { Tune }
+import ./tune { Tune, is_written_out }
 
 // Returns the fingering with the fewest awkward shifts as played. Of those that play open whatever
 // they can, it has the least effort.
 pub fn search_with_repeats(written: Tune, played: Tune, order: [Size]) -> List<Step> {
+  proved require is_written_out(played, written, order)
   claim is_fingering(result, written)
   claim every step in result {
     if step is :play(grip) { grip.suits_finger(written.reach) }

@@ -111,8 +111,14 @@ pub fn play_order(sections: [Section], count: Size) -> List<Size> {
   claim every at in 0..count { result.has(at) }
 
   var order = List<Size>(), next: Size = 0
-  for section in sections {
+  for index, section in sections {
+    invariant next == (sections[..index].last()?.end else 0)
+    invariant order == called_for(sections[..index], next)
+    invariant every at in 0..next { order.has(at) }
+
     order.append(span(next, section.first))
+    prove order == called_for(sections[..index], section.first)
+    prove sections[..index + 1][..index] == sections[..index]
     order.append(span(section.first, section.end))
     order.append(span(section.first, section.ending))
     next = section.end
@@ -121,4 +127,12 @@ pub fn play_order(sections: [Section], count: Size) -> List<Size> {
   order + span(next, count)
 }
 
-fn span(first: Size, end: Size) -> List<Size> { List.filled_by(end - first, at => first + at) }
+fn span(first: Size, end: Size) -> List<Size> {
+  require first <= end
+  claim result == range_list(first, end)
+  claim every at in first..end { result.has(at) }
+
+  var found = List<Size>()
+  for at in first..end { found.push(at) }
+  found
+}
