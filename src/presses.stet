@@ -25,11 +25,11 @@ pub spec fn position_at(steps: [Step], at: Int) -> Int { pressed_position(steps,
 
 // Whether these steps press the note just if they must, and then from every position that could.
 pub spec fn are_ways(steps: [Step], event: Event, tune: Tune) -> Bool {
-  is_pressed = must_press(event, tune.instrument)
+  is_needed = must_press(event, tune.instrument)
   steps.size > 0
-    and (every way in 0..steps.size { (pressed_position(steps, way) is not none) == is_pressed })
+    and (every way in 0..steps.size { (pressed_position(steps, way) is not none) == is_needed })
     and every grip: Grip {
-      if is_pressed and is_faithful(:play(grip), event, tune) {
+      if is_needed and is_faithful(:play(grip), event, tune) {
         any way in 0..steps.size { position_at(steps, way) == grip.position }
       }
     }
@@ -78,13 +78,16 @@ pub spec fn awkward_presses(presses: [Press], steps: [Step], tune: Tune) -> Int 
   )
 }
 
+pub spec fn is_pressed(ways: [List<Step>], note: Int) -> Bool {
+  ways.get(note) is some(steps) and pressed_position(steps, 0) is not none
+}
+
 // `ways` has those of each written event, and `order` says which of them each played one is.
 pub fn find_presses(played: Tune, order: [Size], ways: [List<Step>]) -> List<Press> {
-  proved require every at, source in order {
-    source < ways.size and is_forced(played, at) == (pressed_position(ways[source], 0) is not none)
-  }
+  proved require every at, source in order { is_forced(played, at) == is_pressed(ways, source) }
 
   claim are_presses(result, played, order, order.size)
+  claim every press in result { is_pressed(ways, press.from) and is_pressed(ways, press.to) }
 
   var presses = List<Press>(), free_ticks = 0
   var approach = Approach.after_silence, open_before: Grip? = none

@@ -1,14 +1,14 @@
 // A tune with its fingering. Everything that's printed, drawn or played is made from a Score.
 import ./effort { Shift, shift_between }
 import ./fingering {
-  Step, awkward_shifts, frets_shifted, is_awkward, is_faithful, is_smoothest, last_pressed,
-  pressed_position, search, start_tick,
+  Step, as_played, awkward_shifts, frets_shifted, is_awkward, is_faithful, is_fingering,
+  is_smoothest, last_pressed, pressed_position, search, start_tick,
 }
 import ./hand { Grip }
 import ./instrument { Instrument }
 import ./melody { Event }
 import ./ringing { can_sound_together, find_ring_ends, frees_hand_for, rings_until }
-import ./repeat_fingering { search_with_repeats }
+import ./repeat_fingering { is_smoothest_as_played, search_with_repeats }
 import ./repeats { called_for, play_order }
 import ./tune { Tune, is_written_out }
 
@@ -30,7 +30,8 @@ pub type Score {
   // Each note is played at its written pitch and within reach, unless no string and fret has it.
   claim every at, step in @steps { is_faithful(step, @tune.events[at], @tune) }
   claim every at, step in @written_steps { is_faithful(step, @written.events[at], @written) }
-  // No other fingering has fewer awkward shifts.
+  // No other such fingering has fewer awkward shifts as played. Without signs, that's any other.
+  claim is_smoothest_as_played(@steps, @written, @tune, @order)
   claim if @written.sections.size == 0 { is_smoothest(@steps, @tune) }
   // A note rings until its string is plucked again or released, and no longer.
   claim every at, end in @ring_ends { rings_until(@steps, @tune, at, end) }
@@ -79,6 +80,13 @@ pub fn Score.new(take written: Tune) -> Score {
   }
 
   steps = order.map(at => written_steps[at])
+  prove steps == as_played(written_steps, order)
+  prove if written.sections.size == 0 {
+    every rival: List<Step> {
+      if is_fingering(rival, written) { as_played(rival, order) == rival }
+    }
+  }
+
   ring_ends = find_ring_ends(steps, tune)
   prove every at, end in ring_ends {
     every later in at + 1..steps.size { frees_hand_for(steps, tune, at, end, later) }
