@@ -43,7 +43,6 @@ pub fn search_with_repeats(written: Tune, played: Tune, order: [Size]) -> List<S
   claim is_smoothest_as_played(as_played(result, order), written, played, order)
 
   ways = written.events.map(event => ways_to_play(event, written))
-  prove every note, event in written.events { are_ways(ways[note], event, written) }
   presses = find_presses(played, order, ways)
   choices = cheapest_choices(presses, ways, played)
   steps = List.filled_by(ways.size, note => ways[note][choices[note]])
@@ -133,8 +132,7 @@ fn eliminate_all(take terms: List<List<Term>>, ways: [List<Step>], tune: Tune) -
 
   var decisions = List.filled(terms.size, Decision { near: none, far: none, best: [] })
   while terms.pop() is some(own) {
-    invariant terms.size <= decisions.size == (old terms).size
-    invariant every note in terms.size..decisions.size { decisions[note].is_among(ways, note) }
+    // Choices that follow the decisions so far lose nothing by the terms that were replaced.
     invariant every choices: List<Size> {
       every rival: List<Size> {
         if are_choices(choices, ways)
@@ -183,14 +181,6 @@ fn eliminate(
     if are_choices(choices, ways) { replaces(least, decision, note, terms, choices, ways, tune) }
   } by {
     terms_split(terms, near, choices, ways, tune)
-    prove is_least(
-      decision.best,
-      least,
-      by_far,
-      by_near,
-      way_of(choices, far),
-      way_of(choices, near),
-    )
   }
 
   (decision, least)
@@ -280,6 +270,8 @@ fn cheapest_way(first: [Cost], second: [Cost]) -> u32 {
   for way in 1..first.size {
     invariant best < first.size
       and least.awkward_shifts == first[best].awkward_shifts + second[best].awkward_shifts
+
+    // No way so far has fewer awkward shifts.
     invariant every done in 0..way {
       least.awkward_shifts <= first[done].awkward_shifts + second[done].awkward_shifts
     }

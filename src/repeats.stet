@@ -117,8 +117,6 @@ pub fn play_order(sections: [Section], count: Size) -> List<Size> {
     invariant every at in 0..next { order.has(at) }
 
     order.append(span(next, section.first))
-    prove order == called_for(sections[..index], section.first)
-    prove sections[..index + 1][..index] == sections[..index]
     order.append(span(section.first, section.end))
     order.append(span(section.first, section.ending))
     next = section.end

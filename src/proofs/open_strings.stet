@@ -33,7 +33,6 @@ proof fn a_detour_is_no_easier(steps: [Step], tune: Tune, from: Int, via: Int, t
   claim awkward_leap(steps, tune, from, to)
     <= awkward_leap(steps, tune, from, via) + awkward_leap(steps, tune, via, to)
 
-  prove start_tick(tune, from + 1) <= start_tick(tune, via + 1)
   prove start_tick(tune, via) <= start_tick(tune, via + 1) <= start_tick(tune, to)
 }
 
