@@ -10,8 +10,8 @@ part proofs/elimination
 import ./effort { Cost }
 import ./fingering { Step, as_played, awkward_shifts, is_fingering }
 import ./presses {
-  Press, are_ways, awkward_presses, every_awkward_press_is_an_awkward_shift, find_presses,
-  is_pressed, position_at, there_are_no_other_awkward_shifts, ways_to_play,
+  Press, awkward_presses, every_awkward_press_is_an_awkward_shift, find_presses, is_pressed,
+  position_at, there_are_no_other_awkward_shifts, ways_to_play,
 }
 import ./tune { Tune, is_written_out }
 

@@ -7,9 +7,9 @@ import ./fingering {
 import ./hand { Grip }
 import ./instrument { Instrument }
 import ./melody { Event }
-import ./ringing { can_sound_together, find_ring_ends, frees_hand_for, rings_until }
 import ./repeat_fingering { is_smoothest_as_played, search_with_repeats }
 import ./repeats { called_for, play_order }
+import ./ringing { can_sound_together, find_ring_ends, frees_hand_for, rings_until }
 import ./tune { Tune, is_written_out }
 
 pub type Score {
