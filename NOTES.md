@@ -1,7 +1,8 @@
 # Notes
 
 ## Open questions about the spec
-- **Should a second ending always show its position?** Here its first pressed note shows one only if the hand shifts to it or it's the first of its row, as the ticket says. The hand comes to it from before the first ending. So if only the first ending moves the hand, the last position printed to its left isn't the one to use, and its bracket in the picture has no number. The alternative is to show the position there too.
+- **Should a capo raise a short string that it doesn't reach?** The ticket says that a capo at fret N raises the open strings by N semitones. But a capo at fret 2 doesn't touch a banjo's `G4@5`, so calling that string A4 would break rule 1. Here a short string keeps its pitch until the capo passes its start, and then rises only by the frets between the two. If she hooks it under a spike at fret 7, as many players do, she writes `A4@7`. The alternative is to assume that she does, and to say so in the heading.
+- **Is a capo's N a fret, even where frets aren't a semitone apart?** Here it is, and the strings rise to that fret's pitch. So `capo: 1` raises a dulcimer by two semitones. The ticket's one semitone would break rule 1.
 
 ## Rules that must always hold
 1. Every string and fret that I'm told to play gives exactly the pitch that I wrote.
@@ -15,6 +16,8 @@
 9. A note that I wrote once is fingered the same way each time.
 10. I hear exactly the notes that the signs call for, in order, with the fingering that's printed.
 11. The rules for reach, ringing and the hand's time hold across every repeat and ending.
+12. I'm never told to press at or behind the capo, or past the neck's last fret.
+13. Every pressed note's position is the last one printed at or before it in its row.
 
 ## Other rules
 - There are no chords. Notes are plucked one at a time, and overlap only by ringing.
@@ -33,7 +36,10 @@
 - A note's name after any number of `#` is refused, even in a heading such as `##A1`. `#F` and `#B#9` name no note, and are comments.
 - The fingers spread evenly over the reach. Each can tuck back as far as the previous finger's fret. There are no barres, and the thumb presses nothing.
 - Each row of tablature gives the hand's position again, so that she can start from any row.
+- In the picture, every position that's shown starts a bracket of its own, even if the hand doesn't move.
 - Frets are numbered in order along the neck. So the first fret of a string that starts at fret 5 is 6, and a dulcimer's "6+" fret would be 7.
+- With a capo, a short string's frets are counted from the capo too. So with `capo: 2`, the first fret of `G4@5` is 4, though the heading still says `G4@5`.
+- A string that only the capo holds is an open string, in how it rings and sounds. The preference for low frets counts them from the capo.
 - Pitches run from C0 to B9, in equal temperament with A4 at 440 Hz. A neck has at most 119 frets, which is that whole range.
 - A length is at most 10,000 beats, and has to be a whole number of 20,160ths of a beat. Others, such as 0.333, are refused and not rounded.
 - A setting applies to the whole tune wherever it's written, and can be given only once.
