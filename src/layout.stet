@@ -1,4 +1,7 @@
-// Breaks tablature into rows and places its repeat signs, for both the text and the picture.
+// Breaks tablature into rows and places its repeat signs and hand positions, for both the text and
+// the picture.
+import ./effort { Shift }
+import ./fingering { Step }
 import ./melody { Event }
 import ./tune { Tune }
 
@@ -29,6 +32,25 @@ pub fn signs(tune: Tune) -> List<Signs> {
   }
 
   found
+}
+
+// Which of one row's steps show the hand's position. The first pressed note does, so that she can
+// start from any row, and so does the first from a second ending on, since she jumps there.
+pub fn positions_shown(steps: [Step], shifts: [Shift], signs: [Signs]) -> List<Bool> {
+  require steps.size == shifts.size == signs.size
+
+  var shown = List<Bool>(), known: Int? = none
+  for at, step in steps {
+    if signs[at].ending is some(:second) { known = none }
+    if step is :play(grip) and not grip.is_open() {
+      shown.push(known != grip.position or shifts[at] != :stay)
+      known = grip.position
+    } else {
+      shown.push(false)
+    }
+  }
+
+  shown
 }
 
 // Fills each row with as many whole bars as fit in `room`. A bar that's too long for a row is

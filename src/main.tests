@@ -505,3 +505,27 @@ test "a section that's never closed is refused" with scenarios {
     }
   })
 }
+
+test "a second ending shows its position, though the hand doesn't shift to it" with scenarios {
+  with_tool(() => {
+    tune = """
+      strings: G3
+      frets: 22
+      reach: 1
+      tempo: 120
+      |: A3 |1 G3 D4 G3 :|2 G3 A3 |
+      """
+    expect_page("-", tune, exit_code: 0, """
+      Tuned G3, for a reach of 1 fret, at 120 beats a minute.
+      7 notes, 2 shifts of the hand, 0 awkward.
+
+      bar 1
+      ending           1.                  2.
+      note     A3      G3    D4    G3      G3    A3
+      beats    1       1     1     1       1     1
+      1 G3   |:2-----|-0-----7-----0----:|-0-----2-----|
+      finger   1             1                   1
+      hand     2             7                   2
+      """)
+  })
+}

@@ -2,7 +2,7 @@
 import ./pieces { Held, Piece, name_of }
 import ./score { Score }
 
-// `hand` is the last position that was shown on the way to the note.
+// `hand` is the last position that's shown at or before the note in its row.
 pub data Press { string: Int, fret: Int, finger: Int, hand: Int }
 
 pub type Action = open(string: Int) | press(Press) | rest | missing
@@ -26,19 +26,6 @@ pub data Reading {
   marks: List<Mark>,
   sentences: List<Text>,
   row_starts: List<Int> = [],
-}
-
-// Where the hand is when it comes to the column after `marks`, which has `ending` over it.
-pub fn hand_after(marks: [Mark], ending: Str) -> Int? {
-  if ending == "2." {
-    first = try marks.find_last_where(mark => mark.dots.before)
-    end = try marks.find_last_where(mark => mark.dots.ending == "1.")
-    if hand_after(marks[first..end], "") is some(hand) { return hand }
-  }
-
-  last = try marks.last()
-  if last.action is :press(press) { return press.hand }
-  hand_after(marks[..marks.size - 1], last.dots.ending)
 }
 
 // Checks the page against the rules, and against the fingering that they were proved of.
@@ -117,11 +104,11 @@ fn expect_shifts_shown(reading: Reading, piece: Piece) {
     last = held
   }
 
-  var is_row_new = true
+  var is_position_due = true
   for at, mark in reading.marks {
-    if reading.row_starts.has(at) { is_row_new = true }
-    is_first_pressed = is_row_new and mark.action is :press(_)
-    if is_first_pressed { is_row_new = false }
+    if reading.row_starts.has(at) or piece.sign_at(at) == ":|2" { is_position_due = true }
+    is_first_pressed = is_position_due and mark.action is :press(_)
+    if is_first_pressed { is_position_due = false }
     expect mark.shows_hand == (is_first_pressed or shifted.has(at))
     expect mark.is_awkward == awkward.has(at)
   }

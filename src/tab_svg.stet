@@ -58,7 +58,7 @@ pub fn render(score: Score) -> Text {
     draw_lines(edit parts, score, staff)
     draw_signs(edit parts, events, staff, signs)
     for at in row.first..row.end { parts.push(event_marks(score, staff, at)) }
-    draw_hand(edit parts, score, staff, shifts)
+    draw_hand(edit parts, score, staff, shifts, signs)
     y = bottom + below_staff
   }
 
@@ -295,15 +295,18 @@ fn grip_marks(grip: Grip, staff: Staff, x: Int) -> Html {
     """
 }
 
-// A run of pressed notes in one row that are played without moving the hand.
+// A note that shows its position, and the pressed notes in its row until the next that does.
 data Stay { position: Int, shift: Shift, first: Size, last: Size }
 
-fn draw_hand(edit parts: List<Html>, score: Score, staff: Staff, shifts: [Shift]) {
+fn draw_hand(edit parts: List<Html>, score: Score, staff: Staff, shifts: [Shift], signs: [Signs]) {
+  Row { first, end } = staff.row
+  shown =
+    layout.positions_shown(score.written_steps[first..end], shifts[first..end], signs[first..end])
   var stays = List<Stay>()
-  for at in staff.row.first..staff.row.end {
+  for at in first..end {
     :play(grip) = score.written_steps[at] else continue
     if grip.is_open() { continue }
-    if stays.last()?.position != grip.position or shifts[at] != :stay {
+    if shown[at - first] {
       stays.push(Stay { position: grip.position, shift: shifts[at], first: at, last: at })
     }
 
@@ -311,23 +314,13 @@ fn draw_hand(edit parts: List<Html>, score: Score, staff: Staff, shifts: [Shift]
   }
 
   y = staff.bottom + 41
-  for index, stay in stays {
+  for stay in stays {
     from = staff.x(stay.first) - 11
     until = staff.x(stay.last) + 11
     mark = if stay.shift == :awkward { "!" } else { "" }
-
-    // A second ending may carry on in the position from before the first, with no shift to show.
-    label: Html = if stay.shift == :stay and index > 0 {
-      ""
-    } else {
-      """
-        <text class="{stay.shift.name}" x="{staff.x(stay.first)}" y="{y + 15}">{stay.position}{mark}</text>
-        """
-    }
-
     parts.push("""
       <path class="bracket {stay.shift.name}" d="M{from} {y - 5}V{y}H{until}V{y - 5}"/>
-      {label}
+      <text class="{stay.shift.name}" x="{staff.x(stay.first)}" y="{y + 15}">{stay.position}{mark}</text>
 
       """)
   }

@@ -1,5 +1,5 @@
 import ./pieces { any_piece, any_piece_with_repeats }
-import ./player { Action, Dots, Mark, Press, Reading, expect_faithful, hand_after }
+import ./player { Action, Dots, Mark, Press, Reading, expect_faithful }
 import ./samples { leap, one_string, open_g_banjo, score_of }
 
 fn elements(svg: Str, class: Str) -> List<Text> {
@@ -44,8 +44,14 @@ test "a new position gets a new bracket, whether or not it's given a shift" {
   score = score_of(one_string + "C#4 C4 A4")
   staff = Staff { row: Row { first: 0, end: 3 }, top: 0, bottom: 0, edges: [0, 50, 100, 150] }
   var parts = List<Html>()
-  draw_hand(edit parts, score, staff, [:stay, :easy, :stay])
+  draw_hand(edit parts, score, staff, [:stay, :easy, :stay], layout.signs(score.written))
   expect parts.size == 2
+}
+
+test "a second ending gets a bracket and a number, even if the hand never moves" {
+  svg = render(score_of(one_string + "|: C#4 |1 C#4 :|2 C4 C#4 C#4"))
+  expect elements(svg, "bracket stay").size == 2
+  expect elements(svg, "stay").map(label => content(label) else "") == ["1", "1"]
 }
 
 test "a title can't add markup" {
@@ -132,12 +138,12 @@ fn Drawn.beside(self, label: Str, x: Int) -> Text {
   @shapes.filter(shape => shape.x == x and shape.y == y).map(shape => shape.text).join(" ")
 }
 
-// A bracket's position is written under its first note, unless the hand is `carried` there.
-fn Drawn.position_at(self, x: Int, carried: Int?) -> Int? {
+// A bracket's position is written under its first note.
+fn Drawn.position_at(self, x: Int) -> Int? {
   [bracket] = @shapes.filter(each => each.class.starts_with("bracket") and each.x < x < each.right)
     else return none
   first = try @columns.first_where(column => column.x > bracket.x)
-  @beside("hand", first.x).trim_suffix("!").to_int() else carried
+  @beside("hand", first.x).trim_suffix("!").to_int()
 }
 
 // Whether the nearest bar line on this side of x is a double one with two dots, which face x.
@@ -155,7 +161,7 @@ fn Drawn.dots_at(self, x: Int) -> Dots {
   Dots { before: @has_dots(x, -1), after: @has_dots(x, 1), ending: number?.text else "" }
 }
 
-fn Drawn.action_at(self, x: Int, carried: Int?) -> Action {
+fn Drawn.action_at(self, x: Int) -> Action {
   frets = @shapes.filter(shape => shape.x == x and shape.class.starts_with("fret"))
   finger = @beside("finger", x)
   if frets.is_empty() and finger == "" { return :rest }
@@ -172,7 +178,7 @@ fn Drawn.action_at(self, x: Int, carried: Int?) -> Action {
     string,
     fret: fret.text.to_int() else panic("a fret is a number"),
     finger: finger.to_int() else panic("a pressed note has a finger"),
-    hand: @position_at(x, carried) else panic("a pressed note has one bracket"),
+    hand: @position_at(x) else panic("a pressed note has one bracket"),
   })
 }
 
@@ -200,7 +206,7 @@ fn read_picture(svg: Str) -> Reading {
         name: column.text,
         beats: row.beside("beats", column.x),
         bar: row.bar + bar_lines,
-        action: row.action_at(column.x, hand_after(reading.marks, dots.ending)),
+        action: row.action_at(column.x),
         shows_hand: row.beside("hand", column.x) != "",
         is_awkward: row.beside("hand", column.x).ends_with("!"),
         dots,

@@ -61,7 +61,7 @@ fn column(events: [Event], at: Size, step: Step, shift: Shift, signs: Signs) -> 
     8
   }
 
-  hand = hand_mark(step, shift, is_first_pressed: false)
+  hand = hand_mark(step, shift, is_shown: shift != :stay)
   width = max(room, max(name.char_count(), max(beats.size, hand.size)) + 1)
   Column { name, beats, step, shift, width, ends_bar: ends_bar(events, at), signs }
 }
@@ -83,22 +83,22 @@ fn row_lines(score: Score, row: Row, columns: [Column]) -> List<Text> {
     if columns[at].step is :play(grip) and not grip.is_open() { "{grip.finger}" } else { "" }
   }))
 
-  // Each row repeats the position, so that she can start from any of them.
-  first_pressed = columns.find_where(each => each.step is :play(grip) and not grip.is_open())
+  shown = layout.positions_shown(
+    score.written_steps[row.first..row.end],
+    columns.map(each => each.shift),
+    columns.map(each => each.signs),
+  )
   lines.push(label_line("hand", columns, at => {
-    hand_mark(columns[at].step, columns[at].shift, at == first_pressed)
+    hand_mark(columns[at].step, columns[at].shift, shown[at])
   }))
 
   lines
 }
 
-fn hand_mark(step: Step, shift: Shift, is_first_pressed: Bool) -> Text {
+fn hand_mark(step: Step, shift: Shift, is_shown: Bool) -> Text {
   :play(grip) = step else return ""
-  match shift {
-    :awkward => "{grip.position}!"
-    :easy => "{grip.position}"
-    :stay => if is_first_pressed { "{grip.position}" } else { "" }
-  }
+  if not is_shown { return "" }
+  if shift == :awkward { "{grip.position}!" } else { "{grip.position}" }
 }
 
 fn label_line(title: Str, columns: [Column], label: fn(Size) -> Text) -> Text {

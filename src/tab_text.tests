@@ -1,5 +1,5 @@
 import ./pieces { Piece, any_piece, any_piece_with_repeats, random_piece }
-import ./player { Action, Dots, Mark, Press, Reading, expect_faithful, hand_after }
+import ./player { Action, Dots, Mark, Press, Reading, expect_faithful }
 import ./samples { note, open_g_banjo, score_of }
 
 // Reads the pitches off printed tablature as a player would, from the string lines alone.
@@ -65,7 +65,7 @@ fn read_row(row: Str, edit reading: Reading) {
   reading.labels.push(texts[3..lines.size - 2].map(line => Text(line.cut('|').0.trim())))
 
   var bar = cell(heading, 4).to_int() else panic("a row starts with its bar")
-  var has_position = false
+  var hand: Int? = none
   reading.row_starts.push(reading.marks.size)
   for column in 9..strings[0].size {
     if strings[0][column] == '|' { bar += 1 }
@@ -74,9 +74,7 @@ fn read_row(row: Str, edit reading: Reading) {
     position = cell(hands, column)
     shows_hand = not position.is_empty()
     dots = read_dots(strings, notes, column, cell(endings, column))
-    carried = if has_position { hand_after(reading.marks, dots.ending) } else { none }
-    hand = position.trim_suffix("!").to_int() else carried
-    if shows_hand { has_position = true }
+    if shows_hand { hand = position.trim_suffix("!").to_int() }
     action = read_action(strings.map(line => cell(line, column)), cell(fingers, column), hand)
     is_awkward = position.ends_with("!")
     reading.marks.push(Mark {
@@ -173,4 +171,11 @@ test "so are those of tunes with many open strings, where the tempo decides" {
 test "awkward shifts past fret 99 don't run together" {
   tab = render(score_of("strings: C0\nfrets: 119\nreach: 1\nC9:1/2 D9 E9"))
   expect tab.lines().has("hand     108 110! 112!")
+}
+
+test "a second ending with no pressed note leaves its position to the next one, wherever that is" {
+  tab = render(score_of("strings: G3\nfrets: 5\nreach: 1\n|: A3 |1 r :|2 G3 |: r |1 A3 A3 :|2 r"))
+  expect read_page(tab).marks.map(mark => mark.shows_hand)
+    == [true, false, false, false, true, false, false]
+  expect tab.contains(" 0 shifts of the hand")
 }
