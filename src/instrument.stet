@@ -7,12 +7,15 @@ pub type Fret = Int where 0 <= it <= 119
 // `nut` is the fret where the string starts: 0 for most strings, and 5 for a banjo's short one.
 pub data String { open: Note, nut: Fret = 0 }
 
+// The strings and the frets are as they'd be without the capo.
 pub data Instrument {
   strings: List<String>,  // The first is string 1, the top line of the tablature.
   semitones: List<u16>,   // How far above a full-length open string each fret is, from fret 0.
-} where 2 <= semitones.size <= 120, every string in strings { string.nut < semitones.size }
+  capo: Fret = 0,         // The fret that it's at, or 0 if there's none.
+} where capo + 2 <= semitones.size <= 120, every string in strings { string.nut < semitones.size }
 
-// Fret 0 is the open string. Other frets are counted along the neck, even on a short string.
+// Fret 0 is the open string. Other frets are counted along the neck from the capo, even on a short
+// string.
 pub data Place { string: Size, fret: Fret }
 
 // Whether `semitones` is the table for a neck with these steps. `steps` has the semitones from each
@@ -39,14 +42,26 @@ pub fn fret_semitones(fret_count: Fret, steps: [u8]) -> List<u16> {
   semitones
 }
 
-pub fn Instrument.last_fret(self) -> Fret { @semitones.size - 1 }
+// The neck's last fret, counted from the capo.
+pub fn Instrument.last_fret(self) -> Fret { @semitones.size - 1 - @capo }
+
+// What a string sounds with no finger on it. A capo doesn't touch one that starts above it.
+pub fn Instrument.open_pitch(self, string: Size) -> Int {
+  String { open, nut } = @strings[string]
+  open.pitch + @semitones[max(nut, @capo)] - @semitones[nut]
+}
 
 // Whether the instrument has this string and fret, and they give exactly this pitch.
 pub spec fn Instrument.sounds(self, string: Int, fret: Int, pitch: Int) -> Bool {
   if not 0 <= string < @strings.size { return false }
   String { open, nut } = @strings[string]
-  if fret == 0 { return open.pitch == pitch }
-  nut < fret < @semitones.size and open.pitch + @semitones[fret] - @semitones[nut] == pitch
+  if fret == 0 and @capo <= nut { return open.pitch == pitch }
+
+  // The capo or a finger holds the string at this fret of the neck.
+  held = @capo + fret
+  fret >= 0
+    and nut < held < @semitones.size
+    and open.pitch + @semitones[held] - @semitones[nut] == pitch
 }
 
 pub spec fn Instrument.can_play(self, pitch: Int) -> Bool {
@@ -64,10 +79,10 @@ pub fn Instrument.places(self, pitch: Pitch) -> List<Place> {
 
   var places = List<Place>()
   for index, string in @strings {
-    if string.open.pitch == pitch { places.push(Place { string: index, fret: 0 }) }
+    if @open_pitch(index) == pitch { places.push(Place { string: index, fret: 0 }) }
     wanted = pitch - string.open.pitch + @semitones[string.nut]
-    for fret in string.nut + 1..@semitones.size {
-      if @semitones[fret] == wanted { places.push(Place { string: index, fret }) }
+    for held in max(string.nut, @capo) + 1..@semitones.size {
+      if @semitones[held] == wanted { places.push(Place { string: index, fret: held - @capo }) }
     }
   }
 
@@ -76,7 +91,11 @@ pub fn Instrument.places(self, pitch: Pitch) -> List<Place> {
 
 // Explains why a pitch has no place.
 pub fn Instrument.why_unplayable(self, pitch: Pitch) -> Str {
-  top = @semitones[@last_fret()]
+  if @capo > 0 and not Instrument { ..self, capo: 0 }.places(pitch).is_empty() {
+    return "the capo is in its way"
+  }
+
+  top = @semitones[@semitones.size - 1]
   if @strings.all(string => pitch < string.open.pitch) {
     "it's below the lowest string"
   } else if @strings.all(string => pitch > string.open.pitch + top - @semitones[string.nut]) {

@@ -106,7 +106,7 @@ pub fn Performance.new(score: Score, speed: Speed) -> Performance {
     voices.push(Voice {
       string: grip.string,
       pitch: note.pitch,
-      semitones_up: note.pitch - score.tune.instrument.strings[grip.string].open.pitch,
+      semitones_up: note.pitch - score.tune.instrument.open_pitch(grip.string),
       strength: if starts_bar { 1.0 } else { 0.8 },
       start,
       end,

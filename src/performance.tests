@@ -108,6 +108,12 @@ test "only a pressed note is damped by a finger, on a short string too" {
   expect voices.map(voice => voice.semitones_up) == [0, 2]
 }
 
+test "a capo sounds just like the raised strings and shorter neck that it makes" {
+  melody = "reach: 4\nE3 A3 B3 G4 | A4 C6 D3 E4 " + each("|", ":|")
+  expect Performance(score_of("strings: G4@5 D3 G3 B3 D4\nfrets: 22\ncapo: 2\n" + melody), 100)
+    == Performance(score_of("strings: G4@3 E3 A3 C#4 E4\nfrets: 20\n" + melody), 100)
+}
+
 test "a pick damps a string in 5 ms and a finger in 50, but in no more than a third of the note" {
   voices = Performance(score_of(quick_banjo + "D3 D3 r D3:1/5 r"), 100).voices
   expect voices.map(voice => voice.fade) == [220, 2205, 735]

@@ -18,7 +18,7 @@ import ./tune { Tune, is_written_out }
 pub spec fn must_press(event: Event, instrument: Instrument) -> Bool {
   event.note is some(note)
     and instrument.can_play(note.pitch)
-    and every string in instrument.strings { string.open.pitch != note.pitch }
+    and every string in 0..instrument.strings.size { not instrument.sounds(string, 0, note.pitch) }
 }
 
 pub spec fn position_at(steps: [Step], at: Int) -> Int { pressed_position(steps, at) else 0 }
@@ -47,8 +47,10 @@ pub fn ways_to_play(event: Event, tune: Tune) -> List<Step> {
   options = grips(tune.instrument, tune.reach, note.pitch)
   if options.is_empty() { return [:unplayable] }
   if options.first_where(grip => grip.is_open()) is some(open) { return [:play(open)] }
-  prove every index, string in tune.instrument.strings { string.open.pitch != note.pitch } by {
-    spec open = Grip { pitch: note.pitch, string: index, fret: 0, finger: 0, position: 1 }
+  prove every string in 0..tune.instrument.strings.size {
+    not tune.instrument.sounds(string, 0, note.pitch)
+  } by {
+    spec open = Grip { pitch: note.pitch, string, fret: 0, finger: 0, position: 1 }
     prove not open.plays(tune.instrument, tune.reach, note.pitch)
   }
 

@@ -155,6 +155,7 @@ pub fn Score.summary(self) -> List<Text> {
     if string.nut == 0 { string.open.name } else { "{string.open.name}@{string.nut}" }
   })
 
+  capo = if @tune.instrument.capo == 0 { "" } else { ", capo {@tune.instrument.capo}" }
   reach = @tune.reach.with_noun("fret", "frets")
   tempo = @tune.tempo.with_noun("beat", "beats")
   notes = @steps.count(step => step is not :rest).with_noun("note", "notes")
@@ -162,7 +163,7 @@ pub fn Score.summary(self) -> List<Text> {
   moves = shifts.count(shift => shift != :stay).with_noun("shift", "shifts")
   awkward = shifts.count(shift => shift == :awkward)
   [
-    "Tuned {tuning.join(" ")}, for a reach of {reach}, at {tempo} a minute.",
+    "Tuned {tuning.join(" ")}{capo}, for a reach of {reach}, at {tempo} a minute.",
     "{notes}, {moves} of the hand, {awkward} awkward.",
   ]
 }

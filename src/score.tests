@@ -36,6 +36,11 @@ test "the reason for a missing note allows for a short string" {
   ]
 }
 
+test "a capo may raise a string past the highest note that can be written" {
+  score = score_of("strings: B9 C9\nfrets: 119\ncapo: 11\nreach: 4\nA9 B9")
+  expect score.steps is [:unplayable, :play(grip)] and grip.string == 0 and grip.is_open()
+}
+
 test "the summary has the tune's own tempo" {
   expect score_of(one_string + "tempo: 72\nC4").summary()[0].ends_with("at 72 beats a minute.")
 }

@@ -36,6 +36,7 @@ pub table Setting | wanted: Str {
   strings         | "the open strings' notes, with string 1 last, as in G4@5 D3 G3 B3 D4"
   frets           | "the number of frets, from 1 to 119"
   steps           | "the semitones from each fret to the next, from 1 to 12, as in 2 2 1 2 2 1 2"
+  capo            | "the fret that it's at, from 0 to one less than the number of frets"
   reach           | "the number of frets that your hand covers, from 1 to 119"
   tempo           | "the beats in a minute, from 1 to 10000"
 }
@@ -82,17 +83,20 @@ type Settings {
   strings: List<String>? = none,
   frets: Fret? = none,
   steps: List<u8> = [1],
+  capo: Fret = 0,
+  capo_line: Int = 0,  // The capo can't be checked until the frets are known, which may be later.
   reach: Reach? = none,
   tempo: Tempo = 100,
 }
 
 // Returns none if the value doesn't suit the setting.
-fn Settings.with_value(take self, setting: Setting, value: Str) -> Settings? {
+fn Settings.with_value(take self, setting: Setting, value: Str, line: Int) -> Settings? {
   match setting {
     :title => Settings { ..self, title: try parse_title(value) }
     :strings => Settings { ..self, strings: try parse_strings(value) }
     :frets => Settings { ..self, frets: try parse_fret_count(value) }
     :steps => Settings { ..self, steps: try parse_steps(value) }
+    :capo => Settings { ..self, capo: try Fret.of(try value.to_int()), capo_line: line }
     :reach => Settings { ..self, reach: try Reach.of(try value.to_int()) }
     :tempo => Settings { ..self, tempo: try Tempo.of(try value.to_int()) }
   }
@@ -187,7 +191,8 @@ pub fn parse(text: Str) -> Tune {
 
       // A title may well contain a #, as in "Study #2".
       plain: Text = if setting == :title { value } else { without_comment(value, line) }
-      settings = settings.with_value(setting, plain) else fail Mistake.bad_setting(line, setting)
+      settings =
+        settings.with_value(setting, plain, line) else fail Mistake.bad_setting(line, setting)
     } else {
       add_words(edit melody, without_comment(content, line), line)
     }
@@ -217,7 +222,8 @@ fn assemble(settings: Settings, events: [Event], sections: [Section]) -> Tune {
   // The tune has the instrument, the reach and the melody that were read.
   claim if succeeds {
     result.instrument.strings == settings.strings
-      and result.instrument.last_fret() == settings.frets
+      and result.instrument.semitones.size - 1 == settings.frets
+      and result.instrument.capo == settings.capo
       and has_steps(result.instrument.semitones, settings.steps)
   }
 
@@ -231,7 +237,9 @@ fn assemble(settings: Settings, events: [Event], sections: [Section]) -> Tune {
     fail Mistake.nut_past_frets(string.open.name, string.nut)
   }
 
+  if settings.capo >= frets { fail Mistake.bad_setting(settings.capo_line, :capo) }
   if events.all(event => event.note is none) { fail Mistake.no_notes }
-  instrument = Instrument { strings, semitones: fret_semitones(frets, settings.steps) }
+  semitones = fret_semitones(frets, settings.steps)
+  instrument = Instrument { strings, semitones, capo: settings.capo }
   Tune { title: settings.title, instrument, reach, tempo: settings.tempo, events, sections }
 }

@@ -104,7 +104,8 @@ test "a mistake names its line" {
   expect parse(open_g_banjo + "G4 G") fails :not_a_note(4, "G")
   expect parse(open_g_banjo + "F#:2") fails :not_a_note(4, "F#:2")
   expect parse(open_g_banjo + "\nG4:0") fails :not_a_length(5, "G4:0")
-  expect parse(open_g_banjo + "capo: 2") fails :unknown_setting(4, "capo")
+  expect parse(open_g_banjo + "tuning: 2") fails :unknown_setting(4, "tuning")
+  expect parse(open_g_banjo + "capo: 0\ncapo: 2") fails :repeated_setting(5, :capo)
   expect parse(open_g_banjo + "reach: 5") fails :repeated_setting(4, :reach)
 }
 
@@ -125,6 +126,17 @@ test "a bad value is refused" {
   expect parse(line) fails :bad_setting(1, _)
 }
 
+test "a capo is anywhere below the last fret, and 0 is none" {
+  fret = each(0, 1, 21)
+  expect parse("capo: {fret}\n{open_g_banjo}G4").instrument == Instrument { ..banjo(), capo: fret }
+}
+
+test "any other capo is refused with its line, before or after the frets" {
+  capo = "capo: " + each("22", "23", "119", "120", "-1", "1.5", "2 3", "II", "", "9".repeat(30))
+  expect parse("{capo}\n{open_g_banjo}G4") fails :bad_setting(1, :capo)
+  expect parse("{open_g_banjo}G4\n{capo}") fails :bad_setting(5, :capo)
+}
+
 test "the largest values are accepted" {
   tune = parse("strings: C0@119\nfrets: 119\nsteps: 12\nreach: 119\ntempo: 10000\nB9:10000")
   expect tune.instrument.semitones.last() == 1428 and tune.reach == 119 and tune.tempo == 10_000
@@ -134,7 +146,7 @@ fn message_for(ending: Str) -> Text { refusal("strings: G4@5\nreach: 4\n" + endi
 
 test message_for {
   "G4:0"         => "line 3: G4:0 needs a usual length in beats after its colon, such as 2, 1/3 or 1.5"
-  "capo: 2"      => "line 3: capo isn't one of the settings: title, strings, frets, steps, reach, tempo"
+  "tuning: 2"    => "line 3: tuning isn't one of the settings: title, strings, frets, steps, capo, reach, tempo"
   "frets: 0"     => "line 3: frets has to be the number of frets, from 1 to 119"
   "reach: 5"     => "line 3: reach is set twice"
   "G4"           => "the tune needs a line with \"frets:\" and the number of frets, from 1 to 119"
