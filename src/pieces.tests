@@ -14,6 +14,7 @@ pub data Piece {
   strings: List<Course>,  // The first is string 1.
   frets: Int,
   steps: List<Int>,
+  capo: Int = 0,
   reach: Int,
   tempo: Int = 100,
   melody: List<Written>,
@@ -27,13 +28,13 @@ const tempos = [1, 60, 97, 100, 120, 240, 300, 600, 1200, 10_000]
 
 pub fn name_of(pitch: Int, names: [Text] = sharps) -> Text { "{names[pitch % 12]}{pitch / 12 - 1}" }
 
-// Walks up the string from its nut. Returns none if the string doesn't have this fret.
+// Walks up the string from its nut, to the capo and then `fret` frets further. Returns none if the
+// string doesn't have this fret.
 pub fn Piece.pitch_at(self, string: Int, fret: Int) -> Int? {
   Course { open, nut } = try @strings.get(string)
-  if fret == 0 { return open }
-  if not nut < fret <= @frets { return none }
+  if fret != 0 and not max(nut, @capo) < @capo + fret <= @frets { return none }
   var pitch = open
-  for passed in nut..fret { pitch += @steps[passed % @steps.size] }
+  for passed in nut..@capo + fret { pitch += @steps[passed % @steps.size] }
   pitch
 }
 
@@ -168,7 +169,8 @@ pub fn Piece.text(self) -> Text {
   if @sign_at(@melody.size) is some(word) { bars.add(" {word}") }
 
   neck = "strings: {tuning}\nfrets: {@frets}\nsteps: {steps}"
-  "{neck}\nreach: {@reach}\n{bars}\ntempo: {@tempo}\n"
+  capo = if @capo == 0 { "" } else { "capo: {@capo}\n" }
+  "{neck}\nreach: {@reach}\n{bars}\ntempo: {@tempo}\n{capo}"
 }
 
 // Most of its notes are somewhere on the neck, and so it usually needs several shifts.
@@ -214,6 +216,25 @@ pub fn Piece.with_open_strings(take self, seed: Int) -> Piece {
     if rng.chance(0.5) { continue }
     pitch = @strings[rng.below(@strings.size)].open
     written = Written { ..written, pitch, name: name_of(pitch) }
+  }
+
+  self
+}
+
+// Puts a capo on, which is usually low on the neck. Most of the notes that it's in the way of move
+// above it.
+pub fn Piece.with_capo(take self, seed: Int) -> Piece {
+  var rng = random.new(seed + 2)
+  highest = if rng.chance(0.7) { min(5, @frets - 1) } else { @frets - 1 }
+  @capo = rng.between(min(1, highest), highest)
+  for at in 0..@melody.size {
+    written = @melody[at]
+    if written.pitch is none or not @frets_for(written.pitch).is_empty() or rng.chance(0.3) {
+      continue
+    }
+
+    pitch = random_pitch(edit rng, self)
+    @melody[at] = Written { ..written, pitch, name: name_of(pitch) }
   }
 
   self
@@ -266,4 +287,9 @@ pub fn any_piece(seed: Int) -> Piece {
 pub fn any_piece_with_repeats(seed: Int) -> Piece {
   piece = if seed % 3 == 0 { any_piece(seed) } else { any_piece(seed).with_open_strings(seed) }
   piece.with_repeats(seed, longest: 1 + seed % 11)
+}
+
+pub fn any_piece_with_capo(seed: Int) -> Piece {
+  piece = if seed % 5 < 2 { any_piece(seed) } else { any_piece_with_repeats(seed) }
+  piece.with_capo(seed)
 }

@@ -59,7 +59,8 @@ fn heading_of(piece: Piece) -> Text {
 
   reach = piece.reach.with_noun("fret", "frets")
   tempo = piece.tempo.with_noun("beat", "beats")
-  "Tuned {tuning.join(" ")}, for a reach of {reach}, at {tempo} a minute."
+  capo = if piece.capo > 0 { " capo {piece.capo}," } else { "" }
+  "Tuned {tuning.join(" ")},{capo} for a reach of {reach}, at {tempo} a minute."
 }
 
 fn actions_of(score: Score) -> List<Action> {
@@ -85,6 +86,7 @@ fn expect_playable(marks: [Mark], piece: Piece) {
       :press(press) => {
         expect piece.pitch_at(press.string, press.fret) == written
         expect 1 <= press.hand <= press.fret < press.hand + piece.reach
+        expect piece.capo + press.fret <= piece.frets
         expect 2 <= press.finger <= 4 or (press.finger == 1 and press.fret == press.hand)
       }
       :rest | :missing => expect piece.frets_for(written).is_empty()
@@ -119,17 +121,20 @@ fn expect_shifts_shown(reading: Reading, piece: Piece) {
 }
 
 fn complaints_about(piece: Piece) -> List<Text> {
+  bare = Piece { ..piece, capo: 0 }
   var range = List<Int>()
   for string in 0..piece.strings.size {
     for fret in 0..=piece.frets {
-      if piece.pitch_at(string, fret) is some(pitch) { range.push(pitch) }
+      if bare.pitch_at(string, fret) is some(pitch) { range.push(pitch) }
     }
   }
 
   piece.melody.filter_map(written => {
     pitch = try written.pitch
-    if range.has(pitch) { return none }
-    reason = if range.all(other => pitch < other) {
+    if not piece.frets_for(pitch).is_empty() { return none }
+    reason = if range.has(pitch) {
+      "the capo is in its way"
+    } else if range.all(other => pitch < other) {
       "it's below the lowest string"
     } else if range.all(other => pitch > other) {
       "it's above the highest fret"

@@ -1,4 +1,4 @@
-import ./pieces { any_piece, any_piece_with_repeats }
+import ./pieces { any_piece, any_piece_with_capo, any_piece_with_repeats }
 import ./player { Action, Dots, Mark, Press, Reading, expect_faithful }
 import ./samples { leap, one_string, open_g_banjo, score_of }
 
@@ -218,8 +218,12 @@ fn read_picture(svg: Str) -> Reading {
 }
 
 test "every row can be played as it's drawn, on any instrument and with any reach" (seed: u32) {
-  piece =
-    each(any_piece(seed), any_piece(seed).with_open_strings(seed), any_piece_with_repeats(seed))
+  piece = each(
+    any_piece(seed),
+    any_piece(seed).with_open_strings(seed),
+    any_piece_with_repeats(seed),
+    any_piece_with_capo(seed),
+  )
   score = score_of(piece.text())
   expect_faithful(read_picture(render(score)), piece, score)
 }

@@ -1,4 +1,4 @@
-import ./pieces { Piece, any_piece, any_piece_with_repeats, random_piece }
+import ./pieces { Piece, any_piece, any_piece_with_capo, any_piece_with_repeats, random_piece }
 import ./player { Action, Dots, Mark, Press, Reading, expect_faithful }
 import ./samples { note, open_g_banjo, score_of }
 
@@ -134,8 +134,12 @@ fn read_page(tab: Str) -> Reading {
 }
 
 test "every row can be played as it's printed, on any instrument and with any reach" (seed: u32) {
-  piece =
-    each(any_piece(seed), any_piece(seed).with_open_strings(seed), any_piece_with_repeats(seed))
+  piece = each(
+    any_piece(seed),
+    any_piece(seed).with_open_strings(seed),
+    any_piece_with_repeats(seed),
+    any_piece_with_capo(seed),
+  )
   score = score_of(piece.text())
   expect_faithful(read_page(render(score)), piece, score)
 }
@@ -166,6 +170,22 @@ test "so are those of tunes with many open strings, where the tempo decides" {
   }
 
   expect hurried > 100
+}
+
+test "so is the count with a capo, with repeats or without" {
+  var shifting = 0, blocked = 0
+  for seed in 0..600 {
+    drawn = random_piece(seed, max_strings: 3, max_frets: 20, max_notes: 6).with_capo(seed)
+    plain = Piece { ..drawn, reach: 1 + seed % 3 }
+    piece = if seed % 2 == 0 { plain } else { plain.with_repeats(seed, longest: 3) }
+    fewest = piece.fewest_awkward_as_played()
+    tab = render(score_of(piece.text()))
+    expect read_page(tab).sentences[1].ends_with(", {fewest} awkward.")
+    if fewest > 0 { shifting += 1 }
+    if tab.contains("the capo is in its way") { blocked += 1 }
+  }
+
+  expect shifting > 150 and blocked > 60
 }
 
 test "awkward shifts past fret 99 don't run together" {
