@@ -64,6 +64,16 @@ pub spec fn Instrument.sounds(self, string: Int, fret: Int, pitch: Int) -> Bool 
     and open.pitch + @semitones[held] - @semitones[nut] == pitch
 }
 
+// A capo moves no fret, and adds no note. Whatever she presses is a fret above it that the string
+// has without it, at the same pitch.
+pub proof fn a_capo_only_renumbers_frets(instrument: Instrument, place: Place, pitch: Int) {
+  require instrument.sounds(place.string, place.fret, pitch)
+  claim Instrument { ..instrument, capo: 0 }.can_play(pitch)
+  claim if place.fret > 0 {
+    Instrument { ..instrument, capo: 0 }.sounds(place.string, instrument.capo + place.fret, pitch)
+  }
+}
+
 pub spec fn Instrument.can_play(self, pitch: Int) -> Bool {
   any string in 0..@strings.size {
     any fret in 0..@semitones.size { @sounds(string, fret, pitch) }
@@ -91,6 +101,10 @@ pub fn Instrument.places(self, pitch: Pitch) -> List<Place> {
 
 // Explains why a pitch has no place.
 pub fn Instrument.why_unplayable(self, pitch: Pitch) -> Str {
+  claim if not @can_play(pitch) {
+    (result == "the capo is in its way") == Instrument { ..self, capo: 0 }.can_play(pitch)
+  }
+
   if @capo > 0 and not Instrument { ..self, capo: 0 }.places(pitch).is_empty() {
     return "the capo is in its way"
   }

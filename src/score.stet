@@ -30,6 +30,13 @@ pub type Score {
   // Each note is played at its written pitch and within reach, unless no string and fret has it.
   claim every at, step in @steps { is_faithful(step, @tune.events[at], @tune) }
   claim every at, step in @written_steps { is_faithful(step, @written.events[at], @written) }
+  // She never presses at or behind the capo, or past the neck's last fret.
+  claim every step in @written_steps {
+    if step is :play(grip) and grip.finger != 0 {
+      neck = @written.instrument
+      neck.capo < neck.capo + grip.position <= neck.capo + grip.fret < neck.semitones.size
+    }
+  }
   // No other such fingering has fewer awkward shifts as played. Without signs, that's any other.
   claim is_smoothest_as_played(@steps, @written, @tune, @order)
   claim if @written.sections.size == 0 { is_smoothest(@steps, @tune) }
