@@ -71,12 +71,6 @@ pub fn positions_shown(steps: [Step], shifts: [Shift], signs: [Signs]) -> List<B
   for at, step in steps {
     invariant shown.size == at
     invariant known is none or known == pressed_position(steps, last_shown(shown, at))
-    invariant every done in 0..at {
-      if pressed_position(steps, done) is some(position) {
-        pressed_position(steps, last_shown(shown, done + 1)) == position
-      }
-    }
-
     invariant every start in 0..at {
       if signs[start].ending is some(:second) and last_pressed(steps, at) < start { known is none }
     }

@@ -49,9 +49,6 @@ pub fn ways_to_play(event: Event, tune: Tune) -> List<Step> {
   if options.first_where(grip => grip.is_open()) is some(open) { return [:play(open)] }
   prove every string in 0..tune.instrument.strings.size {
     not tune.instrument.sounds(string, 0, note.pitch)
-  } by {
-    spec open = Grip { pitch: note.pitch, string, fret: 0, finger: 0, position: 1 }
-    prove not open.plays(tune.instrument, tune.reach, note.pitch)
   }
 
   options.map(grip => Step.play(grip))
