@@ -35,3 +35,11 @@ bar='A4:1/2 B4 C5 B4 C5 A4 C5 B4'
 timeout 10 "$PROGRAM" repeats.txt --svg repeats.svg > tab
 grep -q '^3,584 notes, .*, 0 awkward' tab
 test "$(grep -c 'class="fret on' repeats.svg)" -eq 2048
+
+# A capo at fret 2 is in the way of the D3 in every other bar, and of nothing else.
+echo 'capo: 2' >> long.txt
+code=0
+"$PROGRAM" long.txt --svg long.svg > tab 2> err || code=$?
+test "$code" -eq 1
+test "$(grep -c '^pluck: D3 .* the capo is in its way$' err)" -eq 2000
+test "$(grep -c 'class="fret on' long.svg)" -eq 18000
