@@ -44,12 +44,18 @@ A *shift* takes the hand from one pressed note's position to the next pressed no
 | `frets:` | How many frets the neck has. |
 | `reach:` | How many frets your hand covers without moving. With 4, an index finger on fret 2 lets the little finger reach fret 5. |
 | `tempo:` | Beats a minute. It's 100 if you leave it out. |
+| `capo:` | Optional. The fret that a capo is at, from 0, which is none, to one less than `frets:`. |
 | `title:` | Optional. It's the whole rest of its line, so a `#` there doesn't start a comment. |
 | `steps:` | Optional, for frets that aren't a semitone apart. A dulcimer's is `2 2 1 2 2 1 2`, which repeats along the neck. |
 
 The other lines are the melody, with spaces between its words. `C4` is middle C, `F#4` and `Bb3` have accidentals, `r` is a rest and `|` is a bar line. A length in beats goes after a colon, as in `G4:2`, `G4:1/3` or `r:1.5`, and holds until the next one. The first is 1. A word that begins with `#` starts a comment. But if a note's name directly follows one or more, as in `#F4` or `##F4`, the tune is refused: write `F#4` for the note, or `# F4` for a comment.
 
 A note that the instrument doesn't have is named on standard error, marked `?` in the tablature and left silent. The exit code is then 1. It's 2 for a mistake in the tune or the command, and 3 if the output couldn't be written. A pipe that closes early, as with `| head`, gives 141.
+
+## A capo
+With `capo: 2`, the other settings still describe the instrument without it, and the melody is still written as it sounds. The strings keep their names, and the heading says "capo 2". Frets and positions are counted from the capo, so `frets: 22` leaves frets 1 to 20. If a note could be played only without it, the reason given is "the capo is in its way".
+
+Each string takes the pitch that it has at the capo's fret, which is usually a semitone higher for each fret. On a dulcimer it goes by `steps:`. A short string that starts above the capo isn't raised, so a banjo's `G4@5` is still G4. If you hook that string under a spike at fret 7, write `A4@7`.
 
 ## Repeats and endings
 | Written | Played |
@@ -60,25 +66,27 @@ A note that the instrument doesn't have is named on standard error, marked `?` i
 
 Each sign is a word of its own, and is also a bar line. If the first sign isn't `|:`, one is understood at the tune's start. Sections don't nest, and A, B and C each need a note or a rest. Any other use of the signs is refused. Lengths carry over, and bars are numbered, in written order. tunes/soldiers-joy.txt has two repeated parts with endings.
 
-Each written note is shown once, and has one fingering. The shifts, the ringing, the sound and the summary's counts follow the tune as it's played. A pressed note shows its position if the hand shifts to it either time, and has a `!` if either shift is awkward. A second ending that shows no position keeps the one that your hand has as you jump to it. In the picture, a band shows how its note rings the first time, as far as the end of a section.
+Each written note is shown once, and has one fingering. The shifts, the ringing, the sound and the summary's counts follow the tune as it's played. A pressed note shows its position if the hand shifts to it either time, and has a `!` if either shift is awkward. The first pressed note from a second ending's start onward always shows its position, though that needn't be a shift. So a pressed note's position is always the last one printed at or before it in its row. In the picture, a band shows how its note rings the first time, as far as the end of a section.
 
 ## How sure it is
-**Proved,** for any instrument, reach, tempo and melody, once the tune has been read. Most of the claims are in src/score.stet.
+**Proved,** for any instrument, capo, reach, tempo and melody, once the tune has been read. Most of the claims are in src/score.stet.
 - The notes are played in just the order that the sections call for, and a written note has the same string, fret, finger and position each time. What follows about reach, ringing, shifts and sound is proved of the tune as played, so it holds across every repeat and ending.
 - Each chosen string and fret exists, and gives exactly the written pitch. Each fret is as far above the one before it as `steps:` says.
-- A note is left unplayed only if no string and fret has its pitch. Each such note gets one message, however often it's played, in order, which begins with its name, bar and line. No other note gets one.
+- Nothing is pressed at or behind the capo, or past the neck's last fret. Counted on from the capo, each pressed fret is one that has the same pitch without it (src/instrument.stet).
+- A note is left unplayed only if no open string, and no fret above the capo, has its pitch. Each such note gets one message, however often it's played, in order, which begins with its name, bar and line. No other note gets one.
 - Each pressed note is within the reach of the hand's position. Pressed notes that ring together are held from one position, by different fingers that don't cross, and span no more than the reach.
 - Two notes that ring together are never on the same string.
 - A note rings until the first later note or rest that stops it by the rules in NOTES.md, and no longer. So nothing rings into a rest, an open string is never cut off by another string, and a fret is held right up to a pressed note in another position only if that shift is awkward. In an easy shift, every pressed note has stopped early enough for the hand to arrive in time.
 - No other choice of strings, frets, fingers and positions within the reach, one for each written note, has fewer awkward shifts as played (src/proofs/fewest_shifts.stet, and with repeats, open_strings.stet and elimination.stet). A shift is called awkward exactly when the hand hasn't the time for it, and the summary gives the true number of those.
+- Of the notes in a row, those that are chosen to show a position include the first pressed one from a second ending on, and each pressed note has the position of the last that's chosen at or before it (src/layout.stet). Printing and drawing them is only tested.
 - The sound is planned as one voice for each played note, with its written pitch and its string. A voice starts at the sample nearest to its note's time, and if a later note or rest stops it, ends at the sample nearest to that one's. Any other ends three seconds after the tune, and the planned sound is long enough for them all. Two voices on one string never overlap (src/performance.stet).
 - Before any output is written, as many messages have been issued as there are unplayable notes. A run that exits with 2 has saved nothing (src/main.stet).
 
-The proofs stop there, before anything is laid out on a page or turned into samples. They cover the runs that give an answer, so they don't show that a good tune is accepted, or that the program never crashes.
+The proofs stop there, before anything is printed, drawn or turned into samples. They cover the runs that give an answer, so they don't show that a good tune is accepted, or that the program never crashes.
 
 **Only tested:**
-- Reading the tune: its settings, lengths, bars, lines and comments, the sections that its signs mark, which uses of the signs are refused, every spelling of every note, and that a sharp written first is refused.
-- That the text and the picture show the chosen fingering. On random instruments, reaches, tempos and melodies, the tests read back each note's name, length, bar, string, fret, finger, hand position and `!`, the repeat signs and endings, and the picture's bands of ringing. They check these against the fingering, and against a separate model of the instrument. On short melodies, they also compare the printed count and `!` marks with a brute-force search.
+- Reading the tune: its settings, which capos are refused, its lengths, bars, lines and comments, the sections that its signs mark, which uses of the signs are refused, every spelling of every note, and that a sharp written first is refused.
+- That the text and the picture show the chosen fingering. On random instruments, capos, reaches, tempos and melodies, the tests read back each note's name, length, bar, string, fret, finger, hand position and `!`, the repeat signs and endings, and the picture's bands of ringing. They check these against the fingering, and against a separate model of the instrument. On short melodies, they also compare the printed count and `!` marks with a brute-force search.
 - The reason that a message gives, and that each message reaches the page and standard error.
 - Which fingering is chosen among those with equally few awkward shifts, on a few examples, and against a brute-force search on short melodies.
 - The samples: that each voice is in tune and silent outside its time, how it's damped, the mix and the WAV file. Only a sound of over 13 hours is refused.
