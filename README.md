@@ -72,15 +72,15 @@ Each written note is shown once, and has one fingering. The shifts, the ringing,
 **Proved,** for any instrument, capo, reach, tempo and melody, once the tune has been read. Most of the claims are in src/score.stet.
 - The notes are played in just the order that the sections call for, and a written note has the same string, fret, finger and position each time. What follows about reach, ringing, shifts and sound is proved of the tune as played, so it holds across every repeat and ending.
 - Each chosen string and fret exists, and gives exactly the written pitch. Each fret is as far above the one before it as `steps:` says.
-- Nothing is pressed at or behind the capo, or past the neck's last fret. Counted on from the capo, each pressed fret is one that has the same pitch without it (src/instrument.stet).
+- Nothing is pressed at or behind the capo, or past the neck's last fret. A capo only renumbers the frets: with `capo: 2`, fret 3 gives the pitch that fret 5 gives without it (src/instrument.stet).
 - A note is left unplayed only if no open string, and no fret above the capo, has its pitch. Each such note gets one message, however often it's played, in order, which begins with its name, bar and line. No other note gets one.
 - Each pressed note is within the reach of the hand's position. Pressed notes that ring together are held from one position, by different fingers that don't cross, and span no more than the reach.
 - Two notes that ring together are never on the same string.
 - A note rings until the first later note or rest that stops it by the rules in NOTES.md, and no longer. So nothing rings into a rest, an open string is never cut off by another string, and a fret is held right up to a pressed note in another position only if that shift is awkward. In an easy shift, every pressed note has stopped early enough for the hand to arrive in time.
 - No other choice of strings, frets, fingers and positions within the reach, one for each written note, has fewer awkward shifts as played (src/proofs/fewest_shifts.stet, and with repeats, open_strings.stet and elimination.stet). A shift is called awkward exactly when the hand hasn't the time for it, and the summary gives the true number of those.
-- Of the notes in a row, those that are chosen to show a position include the first pressed one from a second ending on, and each pressed note has the position of the last that's chosen at or before it (src/layout.stet). Printing and drawing them is only tested.
+- Enough positions are picked for showing: each pressed note's is the last one picked at or before it in its row. The first pressed note from a second ending on is always picked (src/layout.stet). Finding where the rows and the second endings start is only tested, and so is printing and drawing the positions.
 - The sound is planned as one voice for each played note, with its written pitch and its string. A voice starts at the sample nearest to its note's time, and if a later note or rest stops it, ends at the sample nearest to that one's. Any other ends three seconds after the tune, and the planned sound is long enough for them all. Two voices on one string never overlap (src/performance.stet).
-- Before any output is written, as many messages have been issued as there are unplayable notes. A run that exits with 2 has saved nothing (src/main.stet).
+- There are as many messages as unplayable notes, and they come before any output is written. A run that exits with 2 has saved nothing (src/main.stet).
 
 The proofs stop there, before anything is printed, drawn or turned into samples. They cover the runs that give an answer, so they don't show that a good tune is accepted, or that the program never crashes.
 
