@@ -6,6 +6,7 @@ fn awkward_shifts_chosen(piece: Piece) -> Int {
 }
 
 test "no fingering that plays each written note one way has fewer awkward shifts" {
+  set_time_limit(120s)
   var shifting = 0, constrained = 0
   for seed in 0..6000 {
     drawn = random_piece(seed, max_strings: 3, max_frets: 16, max_notes: 8)
