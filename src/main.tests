@@ -150,6 +150,24 @@ test "no output replaces a tune or a part of one, wherever the input came from" 
   })
 }
 
+test "nor a tune that begins with a bare title or a typing mistake, or is in UTF-16"
+    with scenarios {
+  with_tool(() => {
+    option = each("--svg", "--wav")
+    other = each(
+      concat(["Cripple Creek\n", open_g_banjo, "G4 G4 D4 B3 |\n"]),
+      concat(["RIFF IN G\n", open_g_banjo, "G3 Bb3 B3 D4 |\n"]),
+      concat(["titel: x\n", open_g_banjo, "G3\n"]),
+      concat([[0xFF, 0xFE], short_tune.bytes.flat_map(byte => [byte, 0])]),
+    )
+    write_file("other.txt", other)
+    result = run_command("- {option} other.txt --speed 1000", input: open_g_banjo + "G3 B3 |\n")
+    expect result.exit_code == 2 and result.stdout == ""
+    expect result.stderr.starts_with("pluck: {option} would overwrite ")
+    expect read_file_bytes("other.txt") == other
+  })
+}
+
 test "any other file is replaced, such as an earlier picture or sound" with scenarios {
   with_tool(() => {
     write_file("out", each("", "\n", "old", "<?xml version='1.0'?>"))
