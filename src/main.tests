@@ -1,4 +1,5 @@
 // These tests run the real main on a simulated machine.
+import random
 import server/scenarios { CommandResult, read_file, read_file_bytes, run_command, write_file }
 import ./samples { open_g_banjo }
 
@@ -165,6 +166,49 @@ test "nor a tune that begins with a bare title or a typing mistake, or is in UTF
     expect result.exit_code == 2 and result.stdout == ""
     expect result.stderr.starts_with("pluck: {option} would overwrite ")
     expect read_file_bytes("other.txt") == other
+  })
+}
+
+// Saves both outputs, with `option` naming a file that has these contents.
+fn expect_saving_over(contents: [u8], option: Str, is_replaced: Bool) {
+  (other_option, start) = if option == "--svg" { ("--wav", "<svg") } else { ("--svg", "RIFF") }
+  write_file("old", contents)
+  write_file("empty", "")
+  command = "- {option} old {other_option} empty --speed 1000"
+  result = run_command(command, input: open_g_banjo + "G3:1/64 r")
+  if is_replaced {
+    expect result.exit_code == 0
+    expect read_file_bytes("old") is some(saved) and saved != contents and saved.starts_with(start)
+  } else {
+    expect result.exit_code == 2 and result.stdout == ""
+    expect result.stderr.starts_with("pluck: {option} would overwrite ")
+    expect read_file_bytes("old") == contents and read_file("empty") == ""
+  }
+}
+
+test "a file is replaced just if it's empty, or has the whole start of a picture or a sound" (
+  seed: u32,
+) with scenarios {
+  with_tool(() => {
+    option = each("--svg", "--wav")
+    pattern = each("<svg", "RIFF????WAVE")  // A ? stands for any byte.
+    var rng = random.new(seed)
+    start = pattern.bytes.map(byte => if byte == '?' { u8(rng.below(256)) } else { byte })
+    rest = List.filled_by(rng.below(20), _ => u8(rng.below(256)))
+    expect_saving_over([], option, is_replaced: true)
+    expect_saving_over(start, option, is_replaced: true)
+    expect_saving_over(start + rest, option, is_replaced: true)
+    expect_saving_over(concat(["\n", start, rest]), option, is_replaced: false)
+    expect_saving_over(List.filled_by(40, _ => u8(rng.below(256))), option, is_replaced: false)
+    for size in 1..start.size {
+      expect_saving_over(start[..size], option, is_replaced: false)
+    }
+
+    for at in 0..start.size {
+      var changed = start + rest
+      changed[at] ^= u8(1 << rng.below(8))
+      expect_saving_over(changed, option, is_replaced: pattern[at] == '?')
+    }
   })
 }
 
