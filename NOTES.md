@@ -18,6 +18,7 @@
 11. The rules for reach, ringing and the hand's time hold across every repeat and ending.
 12. I'm never told to press at or behind the capo, or past the neck's last fret.
 13. Every pressed note's position is the last one printed at or before it in its row.
+14. Saving a picture or a sound never destroys a file that holds anything else.
 
 ## Other rules
 - There are no chords. Notes are plucked one at a time, and overlap only by ringing.
@@ -46,6 +47,6 @@
 - A line ends at LF, CR LF, a lone CR, a vertical tab, U+0085, U+2028 or U+2029. Byte order marks are ignored.
 - A title with a tab, another control character or a mark of text direction is refused.
 - A tune with no notes is refused. So is a WAV file for a tune of over 13 hours, which is about all that the format holds.
-- The sound and the picture go to files, and a pipe is refused with exit code 3. `--svg /dev/stdout` works, but the text follows the picture.
-- `--svg` and `--wav` never replace a tune or a part of one, which is any file that begins with a comment, a setting, a note, a rest, a bar line or a repeat sign. Where the shell sends standard output isn't checked.
+- The sound and the picture go to files, and a pipe is refused with exit code 3. `--svg /dev/stdout` works, wherever the shell sends it, but the text follows the picture.
+- What a file holds is looked at once, before either output is made. One that can't be read is refused with exit code 3.
 - If `--svg` and `--wav` name the same file, the command is refused. If that can only be seen once the file exists, as on a disk that ignores case, it gets the sound and the exit code is 3.

@@ -37,6 +37,8 @@ And the command prints:
 
 A *shift* takes the hand from one pressed note's position to the next pressed note's, and is shown under that next note. The hand needs a twentieth of a second for each fret, and travels during the open strings, rests and unplayable notes in between. If those are too short, at the tune's own tempo, the shift is *awkward*. So `--speed` changes no fingering and no mark.
 
+`--svg` and `--wav` replace a file only if it's empty, or begins as the program's own pictures and sounds do: with `<svg`, or with `RIFF`, any four bytes and `WAVE`. Otherwise the command is refused, and nothing is saved.
+
 ## Writing a tune
 | Setting | Meaning |
 |-|-|
@@ -80,7 +82,7 @@ Each written note is shown once, and has one fingering. The shifts, the ringing,
 - No other choice of strings, frets, fingers and positions within the reach, one for each written note, has fewer awkward shifts as played (src/proofs/fewest_shifts.stet, and with repeats, open_strings.stet and elimination.stet). A shift is called awkward exactly when the hand hasn't the time for it, and the summary gives the true number of those.
 - Enough positions are picked for showing: each pressed note's is the last one picked at or before it in its row. The first pressed note from a second ending on is always picked (src/layout.stet). Finding where the rows and the second endings start is only tested, and so is printing and drawing the positions.
 - The sound is planned as one voice for each played note, with its written pitch and its string. A voice starts at the sample nearest to its note's time, and if a later note or rest stops it, ends at the sample nearest to that one's. Any other ends three seconds after the tune, and the planned sound is long enough for them all. Two voices on one string never overlap (src/performance.stet).
-- There are as many messages as unplayable notes, and they come before any output is written. A run that exits with 2 has saved nothing (src/main.stet).
+- There are as many messages as unplayable notes, and they come before any output is written. A run that exits with 2 has saved nothing. A file is saved only after it has passed the check on what may be replaced (src/main.stet). What that check lets through is only tested.
 
 The proofs stop there, before anything is printed, drawn or turned into samples. They cover the runs that give an answer, so they don't show that a good tune is accepted, or that the program never crashes.
 
@@ -91,6 +93,6 @@ The proofs stop there, before anything is printed, drawn or turned into samples.
 - Which fingering is chosen among those with equally few awkward shifts, on a few examples, and against a brute-force search on short melodies.
 - The samples: that each voice is in tune and silent outside its time, how it's damped, the mix and the WAV file. Only a sound of over 13 hours is refused.
 - That the picture's heading fits the page, by an estimate of its letters' widths.
-- Which exit code a run gets, and that `--svg` and `--wav` don't replace a tune.
+- Which exit code a run gets, and which files `--svg` and `--wav` may replace.
 
 **Checked as it runs:** any index or sum that the compiler can't show to be safe, that the search for a tune with repeats never finds a note tied to more than two earlier ones, and that no sample is clipped. If one of those failed, the program would stop with exit code 101.

@@ -41,28 +41,31 @@ fn read_score(options: Options) -> Score {
   Score(tune.parse(text)) catch Mistake(mistake) { fail bad_input(mistake.message()) }
 }
 
-// Standard input can't always be traced to its files, so this goes by what a file holds. It reads
-// only the start, since an earlier run's sound may take gigabytes.
-fn holds_a_tune(path: Path) -> Bool {
-  stat = io.stat(path) else return false
-  if stat.kind != :file or stat.size == 0 { return false }
-  var start = ""
-  for chunk in io.reader(path) {
-    start = tune.plain_text(start + chunk.utf8_lossy()).trim_start()
-    if start.size > tune.longest_name_bytes { break }
-  }
+// A save to one of these is printed, so it replaces nothing, even if the shell sends it to a file.
+const standard_streams: List<Text> = ["/dev/stdout", "/dev/stderr", "/dev/fd/1", "/dev/fd/2"]
 
-  tune.can_begin_with(start)
+// Only a picture or a sound can be made again. This reads just the start, since an earlier run's
+// sound may take gigabytes.
+fn is_safe_to_save(path: Path) -> Bool {
+  stat = io.stat(path) else return true
+  if stat.kind != :file or stat.size == 0 or standard_streams.has(path.display()) { return true }
+  var reader = io.reader(path)
+  size = reader.fill(12)
+  start = reader.buffered()
+  start.starts_with("<svg")
+    or (size >= 12 and start.starts_with("RIFF") and start[8..].starts_with("WAVE"))
 }
 
-fn protect_tunes(option: Str, output: cli.File?, input: cli.FileOrDash) {
+fn check_output(option: Str, output: cli.File?, input: cli.FileOrDash) {
   file = output else return
   if input.path() is some(path) and io.is_same_file(file.path(), path) {
     fail bad_input("{option} would overwrite the tune")
   }
 
-  if holds_a_tune(file.path()) {
-    fail bad_input("{option} would overwrite the tune, or a file that begins like one")
+  // It may still be the tune, since standard input can't always be traced to its files.
+  if not is_safe_to_save(file.path()) {
+    other = "a file that doesn't begin as pluck's pictures and sounds do"
+    fail bad_input("{option} would overwrite the tune, or {other}")
   }
 }
 
@@ -74,8 +77,8 @@ fn outputs_collide(options: Options) -> Bool {
 }
 
 fn check_outputs(options: Options) {
-  protect_tunes("--wav", options.wav, options.tune)
-  protect_tunes("--svg", options.svg, options.tune)
+  check_output("--wav", options.wav, options.tune)
+  check_output("--svg", options.svg, options.tune)
   if outputs_collide(options) { fail bad_input("--svg would overwrite the sound") }
 }
 
@@ -118,6 +121,10 @@ fn main() -> u8 {
   // A command that's refused as a mistake changes no file.
   claim if result == 2 { io.save never called and io.save_with never called }
   claim never uses files except [files.read, io.save, io.save_with]
+
+  // Nothing is saved without a look at what it would replace.
+  claim before io.save(path, _, _) { is_safe_to_save(path) returned true }
+  claim before io.save_with(path, _, _) { is_safe_to_save(path) returned true }
 
   options = cli.read<Options>("pluck") catch e { return cli.report(e) }
   outcome = run(options) catch failure {

@@ -141,6 +141,8 @@ test "no output replaces a tune or a part of one, wherever the input came from" 
       "f♯4:1/2 G4",
       "R:2",
       "| G4",
+      "|: G4",
+      ":|2 G4",
       "G4",
     ]
     for part in parts {
@@ -212,14 +214,21 @@ test "a file is replaced just if it's empty, or has the whole start of a picture
   })
 }
 
-test "any other file is replaced, such as an earlier picture or sound" with scenarios {
+test "an empty file is replaced, and so is an earlier picture or sound" with scenarios {
   with_tool(() => {
-    write_file("out", each("", "\n", "old", "<?xml version='1.0'?>"))
+    write_file("out", "")
     for (option, start) in [("svg", "<svg"), ("wav", "RIFF"), ("wav", "RIFF"), ("svg", "<svg")] {
       result = run_command("- --{option} out --speed 1000", input: open_g_banjo + "G3 r")
       expect result.exit_code == 0
       expect read_file_bytes("out") is some(saved) and saved.starts_with(start)
     }
+  })
+}
+
+test "a blank line, a word and another program's picture are kept" with scenarios {
+  with_tool(() => {
+    contents = each("\n", "old", "<?xml version='1.0'?>")
+    expect_saving_over(contents, each("--svg", "--wav"), is_replaced: false)
   })
 }
 

@@ -59,7 +59,3 @@ test "a sign is a bar line, and lengths and bars go by the written order" {
   expect events.map(event => (event.bar, event.length / 20_160))
     == [(1, 2), (2, 2), (3, 3), (4, 3), (5, 1), (6, 1)]
 }
-
-test "a part of a tune may begin with any sign" {
-  expect tune.can_begin_with("{each(Sign.all).word} C4")
-}

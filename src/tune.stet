@@ -5,8 +5,6 @@ import ./melody { Event, Melody }
 import ./pitch { parse_note }
 import ./repeats { BadSign, Section, Sign, find_sections }
 
-pub const longest_name_bytes = 32  // No setting or note has a longer name.
-
 pub type Tempo = Int where 1 <= it <= 10_000  // Beats a minute.
 
 pub data Tune {
@@ -162,22 +160,10 @@ fn cut_setting(line: Str) -> (Str, Str)? {
 const other_line_endings: List<Text> = ["\r\n", "\r", "\u{B}", "\u{85}", "\u{2028}", "\u{2029}"]
 
 // Drops byte order marks, and ends every line with LF.
-pub fn plain_text(text: Str) -> Text {
+fn plain_text(text: Str) -> Text {
   var plain = text.replace("\u{FEFF}", "")
   for ending in other_line_endings { plain = plain.replace(ending, "\n") }
   plain
-}
-
-// Whether plain text starts with a comment, a setting or a word of a melody, as a tune does, and
-// any of its lines. Only the first name counts, up to a space or a colon.
-pub fn can_begin_with(text: Str) -> Bool {
-  word = text.words().first() else return false
-  (name, _) = word.cut(':')
-  name.starts_with("#")
-    or Setting.from_name(name.lower_ascii()) is not none
-    or name is "|" | "r" | "R"
-    or Sign.from_word(word) is not none
-    or parse_note(name) is not none
 }
 
 pub fn parse(text: Str) -> Tune {

@@ -96,10 +96,6 @@ test "other comments, what's inside them and titles aren't taken for sharps" {
   expect tune.events.map(event => event.note?.name else "r") == ["G3", "B3"]
 }
 
-test "a tune is recognized from any of its lines" (seed: u32) {
-  expect any_piece(seed).text().lines().all(line => can_begin_with(line))
-}
-
 test "a mistake names its line" {
   expect parse(open_g_banjo + "G4 G") fails :not_a_note(4, "G")
   expect parse(open_g_banjo + "F#:2") fails :not_a_note(4, "F#:2")

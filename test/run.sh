@@ -44,10 +44,25 @@ for option in --svg --wav; do
   expect_exit 2 "$PROGRAM" low.txt "$option" link.txt
   cmp low.txt kept.txt
 
-  # Any other file is written, and then replaced.
+  # A new file is written, and then replaced.
   expect_exit 1 "$PROGRAM" - "$option" "other$option" < low.txt
   expect_exit 1 "$PROGRAM" - "$option" "other$option" < low.txt
   test -s "other$option"
+done
+
+# Nor is any other text overwritten, by way of a link or a descriptor.
+echo 'Cripple Creek' > notes.txt
+ln -s notes.txt notes.svg
+expect_exit 2 "$PROGRAM" low.txt --svg notes.svg
+expect_exit 2 "$PROGRAM" low.txt --svg /dev/fd/3 3<> notes.txt
+test "$(cat notes.txt)" = 'Cripple Creek'
+
+# Devices take the output, and a printed picture follows what's there already.
+expect_exit 1 "$PROGRAM" low.txt --wav /dev/null
+for stream in stdout stderr fd/1 fd/2; do
+  expect_exit 1 sh -c 'exec 2>&1; echo "<html>"; "$PROGRAM" low.txt --svg "$0"' "/dev/$stream"
+  expect_text out '<html>'
+  expect_text out '<svg'
 done
 
 # The picture doesn't replace the sound, even by a link that leads nowhere until the sound is saved.
