@@ -88,6 +88,15 @@ test "a note or a string with its sharp first is refused" with scenarios {
   })
 }
 
+test "a length that ends in a dot is refused" with scenarios {
+  with_tool(() => {
+    word = each("G3:2.", "r:1.", "G3:1/2.", "G3:1.5.")
+    advice = "needs a usual length in beats after its colon, such as 2, 1/3 or 1.5"
+    expect run_command("-", input: open_g_banjo + "{word} B3:1 |\n")
+      == CommandResult { exit_code: 2, stderr: "pluck: line 4: {word} {advice}\n" }
+  })
+}
+
 test "the sound is saved at practice speed" with scenarios {
   with_tool(() => {
     tune = open_g_banjo + "tempo: 600\nG3:7/8 r"
