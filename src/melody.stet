@@ -46,9 +46,35 @@ pub fn Melody.add_word(edit self, word: Str, line: Int) {
   @events.push(Event { note, length: @length, bar: @bar, line })
 }
 
+spec fn is_whole(digits: [u8]) -> Bool {
+  digits.size > 0 and every digit in digits { '0' <= digit <= '9' }
+}
+
+// Whether the text is a whole number, a fraction or a decimal that ends in a digit, and that many
+// beats are exactly `ticks`.
+spec fn spells_length(text: Str, ticks: Int) -> Bool {
+  if text.cut('/') is (above, some(below)) {
+    return is_whole(above)
+      and is_whole(below)
+      and value_of_digits(below, 10) > 0
+      and ticks * value_of_digits(below, 10) == value_of_digits(above, 10) * ticks_per_beat
+  }
+
+  if text.cut('.') is (whole, some(decimals)) {
+    digits = whole.bytes + decimals.bytes
+    return is_whole(digits)
+      and is_whole(decimals)
+      and ticks * Int(10).power(decimals.size) == value_of_digits(digits, 10) * ticks_per_beat
+  }
+
+  is_whole(text) and ticks == value_of_digits(text, 10) * ticks_per_beat
+}
+
 // Reads a number of beats: 2, 3/4 or 1.5. One that isn't a whole number of ticks is refused, and
 // not rounded.
 fn parse_length(text: Str) -> Length? {
+  claim if result is some(ticks) { spells_length(text, ticks) }
+
   (numerator, denominator) = try parse_fraction(text)
   ticks = try numerator.checked_mul(ticks_per_beat)
   if denominator == 0 or ticks % denominator != 0 { return none }
