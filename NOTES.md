@@ -19,6 +19,7 @@
 12. I'm never told to press at or behind the capo, or past the neck's last fret.
 13. Every pressed note's position is the last one printed at or before it in its row.
 14. Saving a picture or a sound never destroys a file that holds anything else.
+15. Every length that's accepted is a whole number, a fraction, or a decimal that ends in a digit, and lasts exactly that many beats.
 
 ## Other rules
 - There are no chords. Notes are plucked one at a time, and overlap only by ringing.

@@ -50,7 +50,7 @@ A *shift* takes the hand from one pressed note's position to the next pressed no
 | `title:` | Optional. It's the whole rest of its line, so a `#` there doesn't start a comment. |
 | `steps:` | Optional, for frets that aren't a semitone apart. A dulcimer's is `2 2 1 2 2 1 2`, which repeats along the neck. |
 
-The other lines are the melody, with spaces between its words. `C4` is middle C, `F#4` and `Bb3` have accidentals, `r` is a rest and `|` is a bar line. A length in beats goes after a colon, as in `G4:2`, `G4:1/3` or `r:1.5`, and holds until the next one. The first is 1. A word that begins with `#` starts a comment. But if a note's name directly follows one or more, as in `#F4` or `##F4`, the tune is refused: write `F#4` for the note, or `# F4` for a comment.
+The other lines are the melody, with spaces between its words. `C4` is middle C, `F#4` and `Bb3` have accidentals, `r` is a rest and `|` is a bar line. A length in beats goes after a colon, as in `G4:2`, `G4:1/3` or `r:1.5`, and holds until the next one. The first is 1. A length that ends in a dot is refused, so write a dotted `G4:2` as `G4:3`. A word that begins with `#` starts a comment. But if a note's name directly follows one or more, as in `#F4` or `##F4`, the tune is refused: write `F#4` for the note, or `# F4` for a comment.
 
 A note that the instrument doesn't have is named on standard error, marked `?` in the tablature and left silent. The exit code is then 1. It's 2 for a mistake in the tune or the command, and 3 if the output couldn't be written. A pipe that closes early, as with `| head`, gives 141.
 
@@ -84,10 +84,12 @@ Each written note is shown once, and has one fingering. The shifts, the ringing,
 - The sound is planned as one voice for each played note, with its written pitch and its string. A voice starts at the sample nearest to its note's time, and if a later note or rest stops it, ends at the sample nearest to that one's. Any other ends three seconds after the tune, and the planned sound is long enough for them all. Two voices on one string never overlap (src/performance.stet).
 - There are as many messages as unplayable notes, and they come before any output is written. A run that exits with 2 has saved nothing. A file is saved only after it has passed the check on what may be replaced (src/main.stet). What that check lets through is only tested.
 
+One part of reading the tune is proved too. A length is accepted only if it's a whole number, a fraction, or a decimal that ends in a digit, and is read as exactly that many beats (src/melody.stet). Finding it in its word, and giving it to the right notes, is only tested.
+
 The proofs stop there, before anything is printed, drawn or turned into samples. They cover the runs that give an answer, so they don't show that a good tune is accepted, or that the program never crashes.
 
 **Only tested:**
-- Reading the tune: its settings, which capos are refused, its lengths, bars, lines and comments, the sections that its signs mark, which uses of the signs are refused, every spelling of every note, and that a sharp written first is refused.
+- Reading the tune: its settings, which capos are refused, which length each note gets, its bars, lines and comments, the sections that its signs mark, which uses of the signs are refused, every spelling of every note, and that a sharp written first is refused.
 - That the text and the picture show the chosen fingering. On random instruments, capos, reaches, tempos and melodies, the tests read back each note's name, length, bar, string, fret, finger, hand position and `!`, the repeat signs and endings, and the picture's bands of ringing. They check these against the fingering, and against a separate model of the instrument. On short melodies, they also compare the printed count and `!` marks with a brute-force search.
 - The reason that a message gives, and that each message reaches the page and standard error.
 - Which fingering is chosen among those with equally few awkward shifts, on a few examples, and against a brute-force search on short melodies.

@@ -87,6 +87,7 @@ fn parse_fraction(text: Str) -> (Int, Int)? {
   }
 
   if text.cut('.') is (whole, some(decimals)) {
+    if decimals.is_empty() { return none }  // To a musician, "2." is a dotted note of three beats.
     return (try parse_whole(whole + decimals), try Int(10).checked_pow(decimals.size))
   }
 

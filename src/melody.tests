@@ -14,6 +14,13 @@ test "a bad length is refused" {
   expect events_of("G4:{beats}") fails :not_a_length
 }
 
+test parse_length {
+  "1.5" => 30_240
+  "1.0" => 20_160
+  ".5"  => 10_080
+  "2."  => none
+}
+
 test "a length reads back as it's written" (length: Length) {
   expect parse_length(beats_text(length)) == length
 }
