@@ -775,3 +775,54 @@ test "a capo at the last fret is refused" with scenarios {
       == CommandResult { exit_code: 2, stderr: "pluck: line 1: capo has to be {wanted}\n" }
   })
 }
+
+test "the page says that a capo doesn't raise a banjo's short string" with scenarios {
+  with_tool(() => {
+    expect_page("-", open_g_banjo + "tempo: 120\ncapo: 2\nA3 G4 |\n", exit_code: 0, """
+      Tuned G4@5 D3 G3 B3 D4, capo 2, for a reach of 4 frets, at 120 beats a minute.
+      2 notes, 0 shifts of the hand, 0 awkward.
+      The capo doesn't raise string 5, which still sounds G4.
+
+      bar 1
+      note     A3    G4
+      beats    1     1
+      1 D4   |-------------|
+      2 B3   |-------------|
+      3 G3   |-0-----------|
+      4 D3   |-------------|
+      5 G4   |-------0-----|
+      finger
+      hand
+      """)
+  })
+}
+
+test "each string that starts at or above the capo gets a line, in order" with scenarios {
+  with_tool(() => {
+    tune = """
+      strings: Bb4@7 G4@5 E4@4 D3
+      frets: 12
+      reach: 1
+      tempo: 120
+      steps: 1
+      capo: 5
+      G3 F4 G4 Bb4 |
+      """
+    expect_page("-", tune, exit_code: 0, """
+      Tuned Bb4@7 G4@5 E4@4 D3, capo 5, for a reach of 1 fret, at 120 beats a minute.
+      4 notes, 0 shifts of the hand, 0 awkward.
+      The capo doesn't raise string 3, which still sounds G4.
+      The capo doesn't raise string 4, which still sounds Bb4.
+
+      bar 1
+      note     G3    F4    G4    Bb4
+      beats    1     1     1     1
+      1 D3   |-0-----------------------|
+      2 E4   |-------0-----------------|
+      3 G4   |-------------0-----------|
+      4 Bb4  |-------------------0-----|
+      finger
+      hand
+      """)
+  })
+}
