@@ -22,6 +22,7 @@ pub data Mark {
 
 // `labels` has those of each row's strings, and `sentences` has the text around the rows.
 pub data Reading {
+  heading: List<Text>,
   labels: List<List<Text>>,
   marks: List<Mark>,
   sentences: List<Text>,
@@ -36,7 +37,8 @@ pub fn expect_faithful(reading: Reading, piece: Piece, score: Score) {
     == piece.melody.map(written => (written.name, written.beats, written.bar))
   expect reading.marks.map(mark => mark.action) == actions_of(score)
   for at, mark in reading.marks { expect mark.dots == dots_at(piece, at) }
-  expect reading.sentences.has(heading_of(piece))
+  expect reading.heading[0] == heading_of(piece)
+  expect reading.heading[2..] == cautions_about(piece)
   expect_playable(reading.marks, piece)
   expect_shifts_shown(reading, piece)
   expect reading.sentences.filter(line => line.starts_with("? ")) == complaints_about(piece)
@@ -61,6 +63,20 @@ fn heading_of(piece: Piece) -> Text {
   tempo = piece.tempo.with_noun("beat", "beats")
   capo = if piece.capo > 0 { " capo {piece.capo}," } else { "" }
   "Tuned {tuning.join(" ")},{capo} for a reach of {reach}, at {tempo} a minute."
+}
+
+// She takes it that a capo raises every string, unless she's told that it doesn't.
+fn cautions_about(piece: Piece) -> List<Text> {
+  var lines = List<Text>()
+  for at, string in piece.strings {
+    if piece.capo > 0 and piece.pitch_at(at, 0) == string.open {
+      lines.push(
+        "The capo doesn't raise string {at + 1}, which still sounds {name_of(string.open)}."
+      )
+    }
+  }
+
+  lines
 }
 
 fn actions_of(score: Score) -> List<Action> {
@@ -117,7 +133,7 @@ fn expect_shifts_shown(reading: Reading, piece: Piece) {
 
   notes = played.melody.count(written => written.pitch is not none).with_noun("note", "notes")
   moves = shifted.size.with_noun("shift", "shifts")
-  expect reading.sentences.has("{notes}, {moves} of the hand, {awkward.size} awkward.")
+  expect reading.heading[1] == "{notes}, {moves} of the hand, {awkward.size} awkward."
 }
 
 fn complaints_about(piece: Piece) -> List<Text> {

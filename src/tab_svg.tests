@@ -188,10 +188,23 @@ fn expect_on_paper(svg: Str, shapes: [Shape]) {
   expect shapes.all(shape => 0 < shape.x <= shape.right < width and 0 < shape.y < height)
 }
 
+// The lines above the key. Each has to be clear of all that's drawn after it.
+fn read_heading(shapes: [Shape]) -> List<Text> {
+  key = shapes.find_where(shape => shape.class.starts_with("dot")) else panic("a picture has a key")
+  for at, line in shapes[..key] { expect shapes[at + 1..].all(shape => shape.y >= line.y + 20) }
+  shapes[..key].map(line => line.text)
+}
+
 fn read_picture(svg: Str) -> Reading {
   shapes = shapes_of(svg)
   expect_on_paper(svg, shapes)
-  var reading = Reading { labels: [], marks: [], sentences: shapes.map(shape => shape.text) }
+  var reading = Reading {
+    heading: read_heading(shapes),
+    labels: [],
+    marks: [],
+    sentences: shapes.map(shape => shape.text),
+  }
+
   for row in drawn_rows(shapes) {
     reading.labels.push(row.lines.map(line => {
       row.shapes.first_where(shape => shape.y == line.y + 5 and shape.x < line.x)?.text else ""

@@ -121,7 +121,8 @@ fn read_action(frets: [Text], finger: Str, hand: Int?) -> Action {
 }
 
 fn read_page(tab: Str) -> Reading {
-  var reading = Reading { labels: [], marks: [], sentences: [] }
+  heading = tab.cut_text("\n\n").0.lines().map(line => Text(line))
+  var reading = Reading { heading, labels: [], marks: [], sentences: [] }
   for block in tab.split_text("\n\n") {
     if block.starts_with("bar ") {
       read_row(block, edit reading)
