@@ -1,8 +1,7 @@
 # Notes
 
 ## Open questions about the spec
-- **Should a capo raise a short string that it doesn't reach?** The ticket says that a capo at fret N raises the open strings by N semitones. But a capo at fret 2 doesn't touch a banjo's `G4@5`, so calling that string A4 would break rule 1. Here a short string keeps its pitch until the capo passes its start, and then rises only by the frets between the two. If she hooks it under a spike at fret 7, as many players do, she writes `A4@7`. The alternative is to assume that she does, and to say so in the heading.
-- **Is a capo's N a fret, even where frets aren't a semitone apart?** Here it is, and the strings rise to that fret's pitch. So `capo: 1` raises a dulcimer by two semitones. The ticket's one semitone would break rule 1.
+None.
 
 ## Rules that must always hold
 1. Every string and fret that I'm told to play gives exactly the pitch that I wrote.

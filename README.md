@@ -57,7 +57,7 @@ A note that the instrument doesn't have is named on standard error, marked `?` i
 ## A capo
 With `capo: 2`, the other settings still describe the instrument without it, and the melody is still written as it sounds. The strings keep their names, and the heading says "capo 2". Frets and positions are counted from the capo, so `frets: 22` leaves frets 1 to 20. If a note could be played only without it, the reason given is "the capo is in its way".
 
-Each string takes the pitch that it has at the capo's fret, which is usually a semitone higher for each fret. On a dulcimer it goes by `steps:`. A short string that starts above the capo isn't raised, so a banjo's `G4@5` is still G4. If you hook that string under a spike at fret 7, write `A4@7`.
+Each string takes the pitch that it has at the capo's fret, which is usually a semitone higher for each fret. On a dulcimer it goes by `steps:`. A short string that starts at or above the capo's fret isn't raised, so a banjo's `G4@5` is still G4. No spike is assumed, and the heading has a line for each such string, as in "The capo doesn't raise string 5, which still sounds G4." If you hook that string under a spike at fret 7, write `A4@7`.
 
 ## Repeats and endings
 | Written | Played |

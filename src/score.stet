@@ -153,9 +153,9 @@ pub fn Score.written_shifts(self) -> List<Shift> {
   hardest
 }
 
-// Two lines that say what the fingering is for, and how hard it is.
+// Two lines that say what the fingering is for, and how hard it is, and then any cautions.
 pub fn Score.summary(self) -> List<Text> {
-  claim result.size == 2
+  claim result.size == 2 + @cautions().size
   claim result[1].ends_with(", {awkward_shifts(@steps, @tune, @steps.size)} awkward.")
 
   tuning = @tune.instrument.strings.reversed().map(string => {
@@ -172,7 +172,20 @@ pub fn Score.summary(self) -> List<Text> {
   [
     "Tuned {tuning.join(" ")}{capo}, for a reach of {reach}, at {tempo} a minute.",
     "{notes}, {moves} of the hand, {awkward} awkward.",
-  ]
+  ] + @cautions()
+}
+
+// A line for each way in which players' habits would have her sound the wrong pitch.
+fn Score.cautions(self) -> List<Text> {
+  var lines = List<Text>()
+  for index, string in @tune.instrument.strings {
+    if 0 < @tune.instrument.capo <= string.nut {
+      name = string.open.name
+      lines.push("The capo doesn't raise string {index + 1}, which still sounds {name}.")
+    }
+  }
+
+  lines
 }
 
 // The notes among these that no string and fret can play, in the order that they're written.
