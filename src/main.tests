@@ -97,6 +97,15 @@ test "a length that ends in a dot is refused" with scenarios {
   })
 }
 
+test "a setting in the middle of the melody is refused" with scenarios {
+  with_tool(() => {
+    (name, value) = each(("tempo", 200), ("capo", 2))
+    advice = "applies to the whole tune, so it has to come before or after the melody"
+    expect run_command("-", input: open_g_banjo + "G3 A3 |\n{name}: {value}\nB3 D4\n")
+      == CommandResult { exit_code: 2, stderr: "pluck: line 5: {name} {advice}\n" }
+  })
+}
+
 test "the sound is saved at practice speed" with scenarios {
   with_tool(() => {
     tune = open_g_banjo + "tempo: 600\nG3:7/8 r"
