@@ -96,6 +96,36 @@ test "other comments, what's inside them and titles aren't taken for sharps" {
   expect tune.events.map(event => event.note?.name else "r") == ["G3", "B3"]
 }
 
+// A line for each setting, in the order of their table.
+const settings_lines: List<Text> = [
+  "title: Reel", "strings: D3 G3", "frets: 9", "steps: 2 1", "capo: 1", "reach: 3", "tempo: 80",
+]
+
+test "any setting is refused between notes or rests, and means the same anywhere else" (seed: u32) {
+  timed: List<Text> = ["A3", "r", "| R:2 |", "C0 B9 # unplayable"]
+  untimed: List<Text> = ["", "|", "# A3"]
+  choices = timed + untimed + untimed
+  var rng = random.new(seed), body = List<Text>()
+  for fixed in ["|:", "A3", ":|", ""] {
+    for _ in 0..rng.below(3) { body.push(choices[rng.below(choices.size)]) }
+    body.push(fixed)
+  }
+
+  for setting in Setting.all {
+    moved = settings_lines[Int(setting)]
+    others = settings_lines.filter(line => line != moved).join("\n")
+    for at in 0..=body.size {
+      (above, below) = (body[..at], body[at..])
+      text = (above + [moved] + below + [others]).join("\n")
+      if above.any(line => timed.has(line)) and below.any(line => timed.has(line)) {
+        expect refusal(text).starts_with("line {at + 1}: {setting.name} ")
+      } else {
+        expect parse(text) == parse((above + [""] + below + [others, moved]).join("\n"))
+      }
+    }
+  }
+}
+
 test "a mistake names its line" {
   expect parse(open_g_banjo + "G4 G") fails :not_a_note(4, "G")
   expect parse(open_g_banjo + "F#:2") fails :not_a_note(4, "F#:2")
