@@ -19,6 +19,7 @@ None.
 13. Every pressed note's position is the last one printed at or before it in its row.
 14. Saving a picture or a sound never destroys a file that holds anything else.
 15. Every length that's accepted is a whole number, a fraction, or a decimal that ends in a digit, and lasts exactly that many beats.
+16. A setting that I wrote in the middle of the melody never quietly changes the notes before it.
 
 ## Other rules
 - There are no chords. Notes are plucked one at a time, and overlap only by ringing.
@@ -43,7 +44,7 @@ None.
 - A string that only the capo holds is an open string, in how it rings and sounds. The preference for low frets counts them from the capo.
 - Pitches run from C0 to B9, in equal temperament with A4 at 440 Hz. A neck has at most 119 frets, which is that whole range.
 - A length is at most 10,000 beats, and has to be a whole number of 20,160ths of a beat. Others, such as 0.333, are refused and not rounded.
-- A setting applies to the whole tune wherever it's written, and can be given only once.
+- A setting can be given only once. One that has only bar lines or repeat signs after it, even a `:|`, counts as after the melody.
 - A line ends at LF, CR LF, a lone CR, a vertical tab, U+0085, U+2028 or U+2029. Byte order marks are ignored.
 - A title with a tab, another control character or a mark of text direction is refused.
 - A tune with no notes is refused. So is a WAV file for a tune of over 13 hours, which is about all that the format holds.

@@ -50,6 +50,8 @@ A *shift* takes the hand from one pressed note's position to the next pressed no
 | `title:` | Optional. It's the whole rest of its line, so a `#` there doesn't start a comment. |
 | `steps:` | Optional, for frets that aren't a semitone apart. A dulcimer's is `2 2 1 2 2 1 2`, which repeats along the neck. |
 
+A setting applies to the whole tune, so write it before or after the melody. One with a note or a rest both before and after it is refused.
+
 The other lines are the melody, with spaces between its words. `C4` is middle C, `F#4` and `Bb3` have accidentals, `r` is a rest and `|` is a bar line. A length in beats goes after a colon, as in `G4:2`, `G4:1/3` or `r:1.5`, and holds until the next one. The first is 1. A length that ends in a dot is refused, so write a dotted `G4:2` as `G4:3`. A word that begins with `#` starts a comment. But if a note's name directly follows one or more, as in `#F4` or `##F4`, the tune is refused: write `F#4` for the note, or `# F4` for a comment.
 
 A note that the instrument doesn't have is named on standard error, marked `?` in the tablature and left silent. The exit code is then 1. It's 2 for a mistake in the tune or the command, and 3 if the output couldn't be written. A pipe that closes early, as with `| head`, gives 141.

@@ -1,5 +1,5 @@
 import ./listening { level_at }
-import ./pieces { Piece, random_piece }
+import ./pieces { Piece, Written, random_piece }
 import ./samples { leap, one_string, open_g_banjo, score_of }
 
 fn sound_of(text: Str) -> List<F64> {
@@ -82,7 +82,15 @@ test "a tune can last 13 hours, and no longer" {
 
 test "the blocks add up to each voice played once, from its start to its end" {
   piece = random_piece(each(0..6), max_strings: 4, max_frets: 12, max_notes: 12)
-  performance = Performance(score_of(Piece { ..piece, tempo: 100 }.text() + "r:1"), 700)
+  rest = Written {
+    pitch: none,
+    name: "rest",
+    beats: "1",
+    bar: piece.melody[piece.melody.size - 1].bar,
+  }
+
+  text = Piece { ..piece, tempo: 100, melody: piece.melody + [rest] }.text()
+  performance = Performance(score_of(text), 700)
   var whole = List.filled(performance.sample_count, 0.0), mixed = List<F64>()
   for voice in performance.voices { voice.add_to(edit whole, 0) }
   performance.each_block(block => mixed.extend(block))

@@ -47,6 +47,7 @@ pub type Mistake =
   | unknown_setting(line: Int, name: Text)
   | bad_setting(line: Int, Setting)
   | repeated_setting(line: Int, Setting)
+  | setting_in_melody(line: Int, Setting)
   | missing_setting(Setting)
   | nut_past_frets(name: Text, nut: Fret)
   | no_notes
@@ -68,6 +69,10 @@ pub fn Mistake.message(self) -> Text {
     }
     :bad_setting(line, setting) => "line {line}: {setting.name} has to be {setting.wanted}"
     :repeated_setting(line, setting) => "line {line}: {setting.name} is set twice"
+    :setting_in_melody(line, setting) => {
+      advice = "it has to come before or after the melody"
+      "line {line}: {setting.name} applies to the whole tune, so {advice}"
+    }
     :missing_setting(setting) =>
       "the tune needs a line with \"{setting.name}:\" and {setting.wanted}"
     :nut_past_frets(name, nut) =>
@@ -82,19 +87,19 @@ type Settings {
   frets: Fret? = none,
   steps: List<u8> = [1],
   capo: Fret = 0,
-  capo_line: Int = 0,  // The capo can't be checked until the frets are known, which may be later.
   reach: Reach? = none,
   tempo: Tempo = 100,
+  lines: Map<Setting, Int> = Map(),  // For the mistakes that only a later line can show.
 }
 
 // Returns none if the value doesn't suit the setting.
-fn Settings.with_value(take self, setting: Setting, value: Str, line: Int) -> Settings? {
+fn Settings.with_value(take self, setting: Setting, value: Str) -> Settings? {
   match setting {
     :title => Settings { ..self, title: try parse_title(value) }
     :strings => Settings { ..self, strings: try parse_strings(value) }
     :frets => Settings { ..self, frets: try parse_fret_count(value) }
     :steps => Settings { ..self, steps: try parse_steps(value) }
-    :capo => Settings { ..self, capo: try Fret.of(try value.to_int()), capo_line: line }
+    :capo => Settings { ..self, capo: try Fret.of(try value.to_int()) }
     :reach => Settings { ..self, reach: try Reach.of(try value.to_int()) }
     :tempo => Settings { ..self, tempo: try Tempo.of(try value.to_int()) }
   }
@@ -167,18 +172,17 @@ fn plain_text(text: Str) -> Text {
 }
 
 pub fn parse(text: Str) -> Tune {
-  var settings = Settings {}, seen = List<Setting>(), melody = Melody.new()
+  var settings = Settings {}, melody = Melody.new()
   for index, content in plain_text(text).lines() {
     line = index + 1
     if cut_setting(content) is some((name, value)) {
       setting = Setting.from_name(name.lower_ascii()) else fail Mistake.unknown_setting(line, name)
-      if seen.has(setting) { fail Mistake.repeated_setting(line, setting) }
-      seen.push(setting)
+      if settings.lines.has(setting) { fail Mistake.repeated_setting(line, setting) }
+      settings.lines[setting] = line
 
       // A title may well contain a #, as in "Study #2".
       plain: Text = if setting == :title { value } else { without_comment(value, line) }
-      settings =
-        settings.with_value(setting, plain, line) else fail Mistake.bad_setting(line, setting)
+      settings = settings.with_value(setting, plain) else fail Mistake.bad_setting(line, setting)
     } else {
       add_words(edit melody, without_comment(content, line), line)
     }
@@ -223,8 +227,13 @@ fn assemble(settings: Settings, events: [Event], sections: [Section]) -> Tune {
     fail Mistake.nut_past_frets(string.open.name, string.nut)
   }
 
-  if settings.capo >= frets { fail Mistake.bad_setting(settings.capo_line, :capo) }
+  if settings.capo >= frets { fail Mistake.bad_setting(settings.lines[:capo], :capo) }
   if events.all(event => event.note is none) { fail Mistake.no_notes }
+  (first, last) = (events[0], events[events.size - 1])
+  for setting, line in settings.lines {
+    if first.line < line < last.line { fail Mistake.setting_in_melody(line, setting) }
+  }
+
   semitones = fret_semitones(frets, settings.steps)
   instrument = Instrument { strings, semitones, capo: settings.capo }
   Tune { title: settings.title, instrument, reach, tempo: settings.tempo, events, sections }
