@@ -65,7 +65,8 @@ fn heading_of(piece: Piece) -> Text {
   "Tuned {tuning.join(" ")},{capo} for a reach of {reach}, at {tempo} a minute."
 }
 
-// She takes it that a capo raises every string, unless she's told that it doesn't.
+// Unless she's told otherwise, she takes it that a capo raises every string, and that an extra fret
+// among uneven ones has no number of its own.
 fn cautions_about(piece: Piece) -> List<Text> {
   var lines = List<Text>()
   for at, string in piece.strings {
@@ -74,6 +75,10 @@ fn cautions_about(piece: Piece) -> List<Text> {
         "The capo doesn't raise string {at + 1}, which still sounds {name_of(string.open)}."
       )
     }
+  }
+
+  if piece.steps.any(step => step > 1) {
+    lines.push("Every fret is counted, even an extra one such as a dulcimer's 6+.")
   }
 
   lines

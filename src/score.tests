@@ -41,6 +41,12 @@ test "a capo may raise a string past the highest note that can be written" {
   expect score.steps is [:unplayable, :play(grip)] and grip.string == 0 and grip.is_open()
 }
 
+test "the line about counting frets goes by the steps as written, even those past the neck" {
+  (steps, line_count) = each(("1", 2), ("1 1 1", 2), ("1 1 2", 3), ("2", 3))
+  summary = score_of("strings: C4\nfrets: 2\nreach: 1\nsteps: {steps}\nC4").summary()
+  expect summary.size == line_count
+}
+
 test "the summary has the tune's own tempo" {
   expect score_of(one_string + "tempo: 72\nC4").summary()[0].ends_with("at 72 beats a minute.")
 }
