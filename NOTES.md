@@ -39,7 +39,7 @@ None.
 - The fingers spread evenly over the reach. Each can tuck back as far as the previous finger's fret. There are no barres, and the thumb presses nothing.
 - Each row of tablature gives the hand's position again, so that she can start from any row.
 - In the picture, every position that's shown starts a bracket of its own, even if the hand doesn't move.
-- Frets are numbered in order along the neck. So the first fret of a string that starts at fret 5 is 6, and a dulcimer's "6+" fret would be 7.
+- Frets are numbered in order along the neck. So the first fret of a string that starts at fret 5 is 6.
 - With a capo, a short string's frets are counted from the capo too. So with `capo: 2`, the first fret of `G4@5` is 4, though the heading still says `G4@5`.
 - A string that only the capo holds is an open string, in how it rings and sounds. The preference for low frets counts them from the capo.
 - Pitches run from C0 to B9, in equal temperament with A4 at 440 Hz. A neck has at most 119 frets, which is that whole range.

@@ -48,7 +48,7 @@ A *shift* takes the hand from one pressed note's position to the next pressed no
 | `tempo:` | Beats a minute. It's 100 if you leave it out. |
 | `capo:` | Optional. The fret that a capo is at, from 0, which is none, to one less than `frets:`. |
 | `title:` | Optional. It's the whole rest of its line, so a `#` there doesn't start a comment. |
-| `steps:` | Optional, for frets that aren't a semitone apart. A dulcimer's is `2 2 1 2 2 1 2`, which repeats along the neck. |
+| `steps:` | Optional, for frets that aren't a semitone apart. A dulcimer's is `2 2 1 2 2 1 2`, which repeats along the neck. Every fret is counted, so a 6+ is fret 7, and the next is 8. The heading says that all are counted if any step isn't 1. |
 
 A setting applies to the whole tune, so write it before or after the melody. One with a note or a rest both before and after it is refused.
 
@@ -92,7 +92,7 @@ The proofs stop there, before anything is printed, drawn or turned into samples.
 
 **Only tested:**
 - Reading the tune: its settings, which capos are refused, which length each note gets, its bars, lines and comments, the sections that its signs mark, which uses of the signs are refused, every spelling of every note, and that a sharp written first is refused.
-- That the text and the picture show the chosen fingering. On random instruments, capos, reaches, tempos and melodies, the tests read back each note's name, length, bar, string, fret, finger, hand position and `!`, the repeat signs and endings, and the picture's bands of ringing. They check these against the fingering, and against a separate model of the instrument. On short melodies, they also compare the printed count and `!` marks with a brute-force search.
+- That the text and the picture show the chosen fingering. On random instruments, capos, reaches, tempos and melodies, the tests read back each note's name, length, bar, string, fret, finger, hand position and `!`, the repeat signs and endings, the heading's lines about the capo and the frets, and the picture's bands of ringing. They check these against the fingering, and against a separate model of the instrument. On short melodies, they also compare the printed count and `!` marks with a brute-force search.
 - The reason that a message gives, and that each message reaches the page and standard error.
 - Which fingering is chosen among those with equally few awkward shifts, on a few examples, and against a brute-force search on short melodies.
 - The samples: that each voice is in tune and silent outside its time, how it's damped, the mix and the WAV file. Only a sound of over 13 hours is refused.

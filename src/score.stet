@@ -185,6 +185,10 @@ fn Score.cautions(self) -> List<Text> {
     }
   }
 
+  if @tune.fret_steps.any(step => step != 1) {
+    lines.push("Every fret is counted, even an extra one such as a dulcimer's 6+.")
+  }
+
   lines
 }
 

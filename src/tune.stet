@@ -10,6 +10,7 @@ pub type Tempo = Int where 1 <= it <= 10_000  // Beats a minute.
 pub data Tune {
   title: Text,
   instrument: Instrument,
+  fret_steps: List<u8> = [1],  // As she wrote them. A short neck may not have them all.
   reach: Reach,
   tempo: Tempo,
   events: List<Event>,
@@ -236,5 +237,13 @@ fn assemble(settings: Settings, events: [Event], sections: [Section]) -> Tune {
 
   semitones = fret_semitones(frets, settings.steps)
   instrument = Instrument { strings, semitones, capo: settings.capo }
-  Tune { title: settings.title, instrument, reach, tempo: settings.tempo, events, sections }
+  Tune {
+    title: settings.title,
+    instrument,
+    fret_steps: settings.steps,
+    reach,
+    tempo: settings.tempo,
+    events,
+    sections,
+  }
 }
