@@ -10,7 +10,7 @@ None.
 4. A string sounds only one note at a time.
 5. A note rings until its string is plucked again or released, and no longer.
 6. A shift is marked awkward exactly when my hand hasn't the time for it, and no other fingering that plays each written note one way has fewer of those, as the tune is played.
-7. A note or a string that I wrote with its sharp first is never dropped without a word.
+7. A note or a string that I wrote with its sharp first, and with an octave, is never dropped without a word.
 8. In an easy shift, every pressed note has stopped early enough for my hand to arrive in time.
 9. A note that I wrote once is fingered the same way each time.
 10. I hear exactly the notes that the signs call for, in order, with the fingering that's printed.
@@ -35,7 +35,7 @@ None.
 - Among fingerings with equally few awkward shifts, it prefers open strings, low frets, strong fingers and few other shifts, and avoids pressing a short string. In a run of notes that are each shorter than a twentieth of a second, and could be open or pressed, it may miss the very best by those preferences.
 - In a tune with repeat signs, a note that an open string has is always played open, on the first such string. That never costs an awkward shift. The preferences choose all the other notes, as the tune is played.
 - A second ending has no closing sign, so the next section needs its own `|:`. A tune that ends at `:|2` or `:|:` is refused.
-- A note's name after any number of `#` is refused, even in a heading such as `##A1`. `#F` and `#B#9` name no note, and are comments.
+- A note's name and octave after any number of `#` is refused, even in a heading such as `##A1`. `#F` and `#B#9` name no note, and are comments.
 - The fingers spread evenly over the reach. Each can tuck back as far as the previous finger's fret. There are no barres, and the thumb presses nothing.
 - Each row of tablature gives the hand's position again, so that she can start from any row.
 - In the picture, every position that's shown starts a bracket of its own, even if the hand doesn't move.

@@ -52,7 +52,7 @@ A *shift* takes the hand from one pressed note's position to the next pressed no
 
 A setting applies to the whole tune, so write it before or after the melody. One with a note or a rest both before and after it is refused.
 
-The other lines are the melody, with spaces between its words. `C4` is middle C, `F#4` and `Bb3` have accidentals, `r` is a rest and `|` is a bar line. A length in beats goes after a colon, as in `G4:2`, `G4:1/3` or `r:1.5`, and holds until the next one. The first is 1. A length that ends in a dot is refused, so write a dotted `G4:2` as `G4:3`. A word that begins with `#` starts a comment. But if a note's name directly follows one or more, as in `#F4` or `##F4`, the tune is refused: write `F#4` for the note, or `# F4` for a comment.
+The other lines are the melody, with spaces between its words. `C4` is middle C, `F#4` and `Bb3` have accidentals, `r` is a rest and `|` is a bar line. A length in beats goes after a colon, as in `G4:2`, `G4:1/3` or `r:1.5`, and holds until the next one. The first is 1. A length that ends in a dot is refused, so write a dotted `G4:2` as `G4:3`. A word that begins with `#` starts a comment. But if a note with an octave directly follows one or more, as in `#F4` or `##F4`, the tune is refused: write `F#4` for the note, or `# F4` for a comment.
 
 A note that the instrument doesn't have is named on standard error, marked `?` in the tablature and left silent. The exit code is then 1. It's 2 for a mistake in the tune or the command, and 3 if the output couldn't be written. A pipe that closes early, as with `| head`, gives 141.
 
@@ -71,6 +71,11 @@ Each string takes the pitch that it has at the capo's fret, which is usually a s
 Each sign is a word of its own, and is also a bar line. If the first sign isn't `|:`, one is understood at the tune's start. Sections don't nest, and A, B and C each need a note or a rest. Any other use of the signs is refused. Lengths carry over, and bars are numbered, in written order. tunes/soldiers-joy.txt has two repeated parts with endings.
 
 Each written note is shown once, and has one fingering. The shifts, the ringing, the sound and the summary's counts follow the tune as it's played. A pressed note shows its position if the hand shifts to it either time, and has a `!` if either shift is awkward. The first pressed note from a second ending's start onward always shows its position, though that needn't be a shift. So a pressed note's position is always the last one printed at or before it in its row. In the picture, a band shows how its note rings the first time, as far as the end of a section.
+
+## Limits
+- `#F`, with no octave, starts a comment, so the rest of its line is dropped without a warning. A sharp written first is refused only on a note with an octave, as in `#F4`.
+- Where the shell sends standard output isn't checked. `> tune.txt` destroys that tune, and `>> tune.txt` adds the tablature to it.
+- Avoiding awkward shifts can put a tune high on the neck. Most of the pressed notes in tunes/soldiers-joy.txt are at frets 14 to 17.
 
 ## How sure it is
 **Proved,** for any instrument, capo, reach, tempo and melody, once the tune has been read. Most of the claims are in src/score.stet.
@@ -91,7 +96,7 @@ One part of reading the tune is proved too. A length is accepted only if it's a 
 The proofs stop there, before anything is printed, drawn or turned into samples. They cover the runs that give an answer, so they don't show that a good tune is accepted, or that the program never crashes.
 
 **Only tested:**
-- Reading the tune: its settings, which capos are refused, which length each note gets, its bars, lines and comments, the sections that its signs mark, which uses of the signs are refused, every spelling of every note, and that a sharp written first is refused.
+- Reading the tune: its settings, which capos are refused, that a setting in the middle of the melody is refused, which length each note gets, its bars, lines and comments, the sections that its signs mark, which uses of the signs are refused, every spelling of every note, and that a sharp written first is refused on a note with an octave.
 - That the text and the picture show the chosen fingering. On random instruments, capos, reaches, tempos and melodies, the tests read back each note's name, length, bar, string, fret, finger, hand position and `!`, the repeat signs and endings, the heading's lines about the capo and the frets, and the picture's bands of ringing. They check these against the fingering, and against a separate model of the instrument. On short melodies, they also compare the printed count and `!` marks with a brute-force search.
 - The reason that a message gives, and that each message reaches the page and standard error.
 - Which fingering is chosen among those with equally few awkward shifts, on a few examples, and against a brute-force search on short melodies.
