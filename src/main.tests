@@ -299,6 +299,25 @@ fn expect_page(command: Str, tune: Str, exit_code: u8, page: Str) {
   expect result.exit_code == exit_code and result.stdout.replace(key, "") == page + "\n"
 }
 
+test "decimals, settings after the melody, and saving over old outputs all work" with scenarios {
+  with_tool(() => {
+    write_file("old.svg", "<svg width=\"1\" height=\"1\"></svg>\n")
+    write_file("empty.wav", "")
+    tune = "strings: G3\nfrets: 12\nG3:1.5 A3:.5 G3:1.0 |\nreach: 1\ntempo: 120\n"
+    expect_page("- --svg old.svg --wav empty.wav", tune, exit_code: 0, """
+      Tuned G3, for a reach of 1 fret, at 120 beats a minute.
+      3 notes, 0 shifts of the hand, 0 awkward.
+
+      bar 1
+      note     G3    A3  G3
+      beats    3/2   1/2 1
+      1 G3   |-0-----2---0-----|
+      finger         1
+      hand           2
+      """)
+  })
+}
+
 test "comments and a title may have sharps in them" with scenarios {
   with_tool(() => {
     tune = """
