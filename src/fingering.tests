@@ -198,17 +198,17 @@ test "of the fingerings with the fewest awkward shifts, it takes one of least ef
     drawn = random_piece(seed, max_strings: 3, max_frets: 16, max_notes: 6).with_open_strings(seed)
     piece = Piece { ..drawn, reach: 1 + seed % 3 }
     score = score_of(piece.text())
-    options = score.tune.events.map(event => {
-      all = grips_for(event, score.tune) else return List.filled(1, Step.rest)
+    options = score.played.events.map(event => {
+      all = grips_for(event, score.played) else return List.filled(1, Step.rest)
       all.filter(grip => not grip.is_open() or grip.position == 1).map(grip => Step.play(grip))
     })
 
     var cost = Cost {}, steps = List<Step>()
-    for at in 0..score.steps.size {
-      cost = cost.plus(step_cost(score.steps, at, piece, score.tune))
+    for at in 0..score.played_steps.size {
+      cost = cost.plus(step_cost(score.played_steps, at, piece, score.played))
     }
 
-    expect cost == least_cost(edit steps, options, piece, score.tune)
+    expect cost == least_cost(edit steps, options, piece, score.played)
   }
 }
 
@@ -226,7 +226,7 @@ test "with repeats, it takes the cheapest of those that play open whatever they 
     piece = Piece { ..varied, reach: 1 + seed % 3 }.with_repeats(seed, longest: 3)
     score = score_of(piece.text())
     options = score.written.events.map(event => {
-      all = grips_for(event, score.tune) else return List.filled(1, Step.rest)
+      all = grips_for(event, score.played) else return List.filled(1, Step.rest)
       open = all.first_where(grip => grip.is_open())
       all.filter(grip => open is none or grip == open).map(grip => Step.play(grip))
     })
@@ -239,7 +239,7 @@ test "with repeats, it takes the cheapest of those that play open whatever they 
     }
 
     (order, played) = (piece.order(), piece.as_played())
-    expect cost_as_played(score.written_steps, order, played, score.tune)
-      == rivals.map(rival => cost_as_played(rival, order, played, score.tune)).min()
+    expect cost_as_played(score.written_steps, order, played, score.played)
+      == rivals.map(rival => cost_as_played(rival, order, played, score.played)).min()
   }
 }

@@ -37,25 +37,25 @@ pub spec fn is_on_time(sample: Int, tune: Tune, speed: Int, count: Int) -> Bool 
 
 // The steps before `end` that pluck a string.
 pub spec fn plucks(score: Score, end: Int) -> [Int] {
-  range_list(0, end).filter(at => score.steps.get(at) is some(:play(_)))
+  range_list(0, end).filter(at => score.played_steps.get(at) is some(:play(_)))
 }
 
 // Whether the voice has the written pitch of step `at`, on its string, for as long as it rings.
 pub spec fn is_voice_of(voice: Voice, score: Score, speed: Int, at: Int) -> Bool {
-  some(:play(grip)) = score.steps.get(at) else return false
+  some(:play(grip)) = score.played_steps.get(at) else return false
   stop = score.ring_ends[at]
-  after_tune = if stop == score.steps.size { 3 * sample_rate } else { 0 }
-  score.tune.events[at].note is some(note)
+  after_tune = if stop == score.played_steps.size { 3 * sample_rate } else { 0 }
+  score.played.events[at].note is some(note)
     and voice.pitch == note.pitch
     and voice.string == grip.string
-    and is_on_time(voice.start, score.tune, speed, at)
-    and is_on_time(voice.end - after_tune, score.tune, speed, stop)
+    and is_on_time(voice.start, score.played, speed, at)
+    and is_on_time(voice.end - after_tune, score.played, speed, stop)
 }
 
 pub fn Performance.new(score: Score, speed: Speed) -> Performance {
   // Each plucked note has one voice, and there are no others.
   claim if succeeds {
-    played = plucks(score, score.steps.size)
+    played = plucks(score, score.played_steps.size)
     result.voices.size == played.size
       and every index, voice in result.voices { is_voice_of(voice, score, speed, played[index]) }
   }
@@ -75,16 +75,16 @@ pub fn Performance.new(score: Score, speed: Speed) -> Performance {
     }
   }
 
-  times = start_samples(score.tune, speed)
-  last_beat_ends = times[score.steps.size]
+  times = start_samples(score.played, speed)
+  last_beat_ends = times[score.played_steps.size]
   var voices = List<Voice>()
-  for at, step in score.steps {
+  for at, step in score.played_steps {
     invariant voices.size == plucks(score, at).size
     invariant every index, source in plucks(score, at) {
       0 <= source < at
         and is_voice_of(voices[index], score, speed, source)
         and voices[index].start == times[source]
-        and (score.ring_ends[source] == score.steps.size
+        and (score.ring_ends[source] == score.played_steps.size
           or voices[index].end == times[score.ring_ends[source]])
     }
 
@@ -98,15 +98,15 @@ pub fn Performance.new(score: Score, speed: Speed) -> Performance {
 
     stop = score.ring_ends[at]
     start = times[at]
-    end = if stop == score.steps.size { last_beat_ends + tail_samples } else { times[stop] }
+    end = if stop == score.played_steps.size { last_beat_ends + tail_samples } else { times[stop] }
 
-    event = score.tune.events[at]
+    event = score.played.events[at]
     note = event.note else panic("a played step has a note")
     starts_bar = score.written.events.get(score.order[at] - 1)?.bar != event.bar
     voices.push(Voice {
       string: grip.string,
       pitch: note.pitch,
-      semitones_up: note.pitch - score.tune.instrument.open_pitch(grip.string),
+      semitones_up: note.pitch - score.played.instrument.open_pitch(grip.string),
       strength: if starts_bar { 1.0 } else { 0.8 },
       start,
       end,
@@ -151,7 +151,7 @@ fn start_samples(tune: Tune, speed: Speed) -> List<Int> {
 }
 
 fn fade_samples(score: Score, grip: Grip, stop: Size) -> Int {
-  stopper = score.steps.get(stop) else return tail_fade
+  stopper = score.played_steps.get(stop) else return tail_fade
   if stopper is :play(next) and next.string == grip.string { repluck_fade } else { release_fade }
 }
 

@@ -5,7 +5,7 @@ import ./samples { open_g_banjo, score_of }
 fn presses_of(melody: Str) -> Text {
   score = score_of(open_g_banjo + melody)
   ways = score.written.events.map(event => ways_to_play(event, score.written))
-  find_presses(score.tune, score.order, ways)
+  find_presses(score.played, score.order, ways)
     .map(press => "{press.from}>{press.to}:{press.free_ticks / ticks_per_beat}")
     .join(" ")
 }

@@ -2,7 +2,7 @@ import ./pieces { Piece, random_piece }
 import ./samples { score_of }
 
 fn awkward_shifts_chosen(piece: Piece) -> Int {
-  score_of(piece.text()).shifts().count(shift => shift == :awkward)
+  score_of(piece.text()).played_shifts().count(shift => shift == :awkward)
 }
 
 test "no fingering that plays each written note one way has fewer awkward shifts" {

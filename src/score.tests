@@ -3,7 +3,7 @@ import ./samples { one_string, open_g_banjo, score_of }
 
 test "a shift is easy after a beat of an open string or silence, and awkward after a pressed note" {
   score = score_of(one_string + "C#4 A4 C4 C#4 r A4 B3 C#4")
-  expect score.shifts() == [:stay, :awkward, :stay, :easy, :stay, :easy, :stay, :easy]
+  expect score.played_shifts() == [:stay, :awkward, :stay, :easy, :stay, :easy, :stay, :easy]
   expect score.summary() == [
     "Tuned C4, for a reach of 4 frets, at 100 beats a minute.",
     "7 notes, 4 shifts of the hand, 1 awkward.",
@@ -15,7 +15,7 @@ test "a shift's time is compared exactly" {
   (note, enough) = each(("D4", 1630), ("F#4", 8148))
   ticks = each(enough - 1, enough)
   score = score_of("strings: C4\nfrets: 12\nreach: 1\ntempo: 97\nC#4 C4:{ticks}/20160 {note}")
-  expect score.shifts() == [:stay, :stay, if ticks == enough { :easy } else { :awkward }]
+  expect score.played_shifts() == [:stay, :stay, if ticks == enough { :easy } else { :awkward }]
 }
 
 test "every unplayable note is named as it was written" {
@@ -38,7 +38,7 @@ test "the reason for a missing note allows for a short string" {
 
 test "a capo may raise a string past the highest note that can be written" {
   score = score_of("strings: B9 C9\nfrets: 119\ncapo: 11\nreach: 4\nA9 B9")
-  expect score.steps is [:unplayable, :play(grip)] and grip.string == 0 and grip.is_open()
+  expect score.played_steps is [:unplayable, :play(grip)] and grip.string == 0 and grip.is_open()
 }
 
 test "the line about counting frets goes by the steps as written, even those past the neck" {
@@ -54,7 +54,7 @@ test "the summary has the tune's own tempo" {
 test "a finger lets go in time for the hand to travel in an easy shift" {
   // E3 is only at fret 2, and C6 only at fret 22. G3 is an open string, and C3 can't be played.
   score = score_of(open_g_banjo + "E3 {each("G3", "C3")}:2 C6")
-  expect score.shifts() == [:stay, :stay, :easy]
+  expect score.played_shifts() == [:stay, :stay, :easy]
   expect score.ring_ends[0] == 1
 }
 
@@ -83,12 +83,12 @@ fn departures(steps: [Step], piece: Piece) -> List<Int> {
 test "a pressed note rings until the hand sets off, unless something else stops it" (seed: u32) {
   piece = each(any_piece(seed).with_open_strings(seed), any_piece_with_repeats(seed))
   score = score_of(piece.text())
-  leaving = departures(score.steps, piece.as_played())
-  for at, step in score.steps {
+  leaving = departures(score.played_steps, piece.as_played())
+  for at, step in score.played_steps {
     :play(held) = step else continue
     if held.fret == 0 { continue }
-    departure = leaving.first_where(each => each > at) else score.steps.size
-    stop = score.steps[at + 1..departure].find_where(later => match later {
+    departure = leaving.first_where(each => each > at) else score.played_steps.size
+    stop = score.played_steps[at + 1..departure].find_where(later => match later {
       :play(next) => next.string == held.string
         or next.finger == held.finger
         or (next.pitch - held.pitch).abs() == 1
@@ -103,9 +103,9 @@ test "a pressed note rings until the hand sets off, unless something else stops 
 test "the notes are played as the signs say, each with its one fingering" (seed: u32) {
   piece = any_piece_with_repeats(seed)
   score = score_of(piece.text())
-  expect score.tune.events.map(event => Text(event.note?.name else "rest"))
+  expect score.played.events.map(event => Text(event.note?.name else "rest"))
     == piece.as_played().melody.map(written => written.name)
-  expect score.steps == piece.order().map(at => score.written_steps[at])
+  expect score.played_steps == piece.order().map(at => score.written_steps[at])
 }
 
 test "the counts follow the tune as played, but an unplayable note is named once" {

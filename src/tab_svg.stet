@@ -46,7 +46,7 @@ pub fn render(score: Score) -> Text {
   for row in layout.rows(events, widths, staff_right - staff_left) {
     if signs[row.first..row.end].any(each => each.ending is not none) { y += ending_height }
     top = y + above_staff
-    bottom = top + (score.tune.instrument.strings.size - 1) * string_gap
+    bottom = top + (score.written.instrument.strings.size - 1) * string_gap
     staff = Staff { row, top, bottom, edges: edges(widths[row.first..row.end]) }
 
     ringing.retain(at => band_ends[at] > row.first)
@@ -96,7 +96,7 @@ fn edges(widths: [Int]) -> List<Int> {
 // Draws the title, the summary and the key, and returns the height that they take.
 fn heading(edit parts: List<Html>, score: Score) -> Int {
   var y = margin
-  for row in title_rows(score.tune.title) {
+  for row in title_rows(score.written.title) {
     y += line_height
     parts.push("<text class='left title' x='{margin}' y='{y}' font-size='28'>{row}</text>\n")
     y += line_height / 2
@@ -170,7 +170,7 @@ fn ring_band(score: Score, staff: Staff, at: Size, end: Size, signs: [Signs]) ->
 }
 
 fn draw_lines(edit parts: List<Html>, score: Score, staff: Staff) {
-  for index, string in score.tune.instrument.strings {
+  for index, string in score.written.instrument.strings {
     y = staff.y(index)
     parts.push("""
       <text class="left" x="{margin}" y="{y + 5}">{index + 1} {string.open.name}</text>

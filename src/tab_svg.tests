@@ -256,7 +256,7 @@ test "under each note, there's one band on each string that rings, and no other"
   score = score_of(piece.text())
   order = piece.order()
   var ringing = List.filled(piece.melody.size, List<(Int, Text)>())
-  for at, step in score.steps {
+  for at, step in score.played_steps {
     :play(grip) = step else continue
     if order.find(order[at]) != at { continue }
     for during in order[at..score.ring_ends[at]] {

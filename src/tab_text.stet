@@ -30,7 +30,7 @@ pub fn render(score: Score) -> Text {
   widths = columns.map(each => each.width + if each.ends_bar { 2 } else { 0 })
 
   var lines = List<Text>()
-  if not score.tune.title.is_empty() { lines.push(score.tune.title) }
+  if not score.written.title.is_empty() { lines.push(score.written.title) }
   lines.append(score.summary())
   for row in layout.rows(events, widths, page_width - margin_width) {
     lines.push("")
@@ -75,7 +75,7 @@ fn row_lines(score: Score, row: Row, columns: [Column]) -> List<Text> {
   lines.push(label_line("note", columns, at => columns[at].name))
   lines.push(label_line("beats", columns, at => columns[at].beats))
 
-  for index, string in score.tune.instrument.strings {
+  for index, string in score.written.instrument.strings {
     lines.push(string_line("{index + 1} {string.open.name}", index, columns))
   }
 
