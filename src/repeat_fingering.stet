@@ -1,35 +1,19 @@
-// Chooses one fingering for each written note of a tune with repeats.
+// The search for a tune with repeat signs. It chooses one fingering for each written note.
 //
 // The way back ties a section's end to its start, so the notes don't form the chain that
-// fingering.search needs. This search eliminates them one at a time, from the last: it works out a
-// note's best way for each choice of the earlier notes that it's tied to, and leaves what that
-// costs with them. There are at most two of those: the pressed note from which the hand first comes
-// to it, and the first pressed note of its section.
+// plain_fingering.stet needs. This search eliminates them one at a time, from the last: it works
+// out a note's best way for each choice of the earlier notes that it's tied to, and leaves what
+// that costs with them. There are at most two of those: the pressed note from which the hand first
+// comes to it, and the first pressed note of its section.
 part proofs/elimination
 
 import ./effort { Cost }
-import ./fingering { Step, as_played, awkward_shifts, is_fingering }
+import ./fingering { Step, as_played, awkward_shifts, is_fingering, is_smoothest_as_played }
 import ./presses {
   Press, awkward_presses, every_awkward_press_is_an_awkward_shift, find_presses, is_pressed,
   position_at, there_are_no_other_awkward_shifts, ways_to_play,
 }
 import ./tune { Tune, is_written_out }
-
-// Whether no fingering that plays each written note one way, with any strings, fingers and
-// positions that are within the reach, has fewer awkward shifts as played than `steps`.
-pub spec fn is_smoothest_as_played(
-  steps: [Step],
-  written: Tune,
-  played: Tune,
-  order: [Size],
-) -> Bool {
-  every rival: List<Step> {
-    if is_fingering(rival, written) {
-      awkward_shifts(steps, played, order.size)
-        <= awkward_shifts(as_played(rival, order), played, order.size)
-    }
-  }
-}
 
 // Returns the fingering with the fewest awkward shifts as played. Of those that play open whatever
 // they can, it has the least effort.

@@ -2,12 +2,13 @@
 import ./effort { Shift, shift_between }
 import ./fingering {
   Step, as_played, awkward_shifts, frets_shifted, is_awkward, is_faithful, is_fingering,
-  is_smoothest, last_pressed, pressed_position, search, start_tick,
+  is_smoothest, is_smoothest_as_played, last_pressed, pressed_position, start_tick,
 }
 import ./hand { Grip }
 import ./instrument { Instrument }
 import ./melody { Event }
-import ./repeat_fingering { is_smoothest_as_played, search_with_repeats }
+import ./plain_fingering { search_without_repeats }
+import ./repeat_fingering { search_with_repeats }
 import ./repeats { called_for, play_order }
 import ./ringing { can_sound_together, find_ring_ends, frees_hand_for, rings_until }
 import ./tune { Tune, is_written_out }
@@ -91,7 +92,7 @@ pub fn Score.new(take written: Tune) -> Score {
   order = play_order(written.sections, written.events.size)
   played = written.written_out(order)
   written_steps = if written.sections.is_empty() {
-    search(played)
+    search_without_repeats(played)
   } else {
     search_with_repeats(written, played, order)
   }

@@ -1,9 +1,9 @@
-// Why the search finds a fingering with the fewest awkward shifts.
+// Why `search_without_repeats` finds a fingering with the fewest awkward shifts.
 //
 // The proof keeps the routes that the search throws away: `layers[at]` has those that it held
 // before event `at`. No fingering is cheaper than every route of a layer, and the chosen one costs
 // no more than the cheapest route of the last layer does.
-part of fingering
+part of plain_fingering
 
 spec fn is_played(tune: Tune, at: Int) -> Bool {
   0 <= at < tune.events.size

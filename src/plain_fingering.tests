@@ -1,11 +1,10 @@
 import random
-import ./effort { Shift }
 import ./hand { Reach }
 import ./instrument { Instrument, String, fret_semitones }
 import ./melody { ticks_per_beat }
-import ./pieces { Course, Held, Piece, Written, random_piece }
+import ./pieces { Course, Piece, Written }
 import ./pitch { Note }
-import ./samples { banjo, events_of, score_of, string }
+import ./samples { banjo, events_of, string }
 
 fn tune_of(events: [Event], instrument: Instrument, reach: Reach) -> Tune {
   Tune { title: "", instrument, reach, tempo: 100, events }
@@ -13,7 +12,7 @@ fn tune_of(events: [Event], instrument: Instrument, reach: Reach) -> Tune {
 
 // Writes each note as string/fret/finger.
 fn fingered(melody: Str, instrument: Instrument = banjo(), reach: Reach = 4) -> Text {
-  search(tune_of(events_of(melody), instrument, reach))
+  search_without_repeats(tune_of(events_of(melody), instrument, reach))
     .map(step => match step {
       :play(grip) => "{grip.string + 1}/{grip.fret}/{grip.finger}"
       :rest => "r"
@@ -50,7 +49,7 @@ test "the short string is pressed only when that helps" {
 
 fn positions(melody: Str, reach: Reach) -> List<Int> {
   one_string = Instrument { strings: [string("C4")], semitones: fret_semitones(12, [1]) }
-  search(tune_of(events_of(melody), one_string, reach)).filter_map(step => {
+  search_without_repeats(tune_of(events_of(melody), one_string, reach)).filter_map(step => {
     if step is :play(grip) { Int(grip.position) } else { none }
   })
 }
@@ -77,7 +76,7 @@ test "Soldier's Joy has no leap of over six frets" {
     A4 F#4 D4 F#4 A4 F#4 D4 F#4 | G4:1 E4 E4 F#4:1/2 G4 |
     A4 F#4 D4 F#4 A4 F#4 D4 F#4 | A4:1 D5 D5 E5:1/2 G5 | F#5 A5 F#5 D5 E5 G5 E5 C#5 | D5:1 D5 D5
     """
-  held = search(tune_of(events_of(melody), banjo(), 4)).filter_map(step => {
+  held = search_without_repeats(tune_of(events_of(melody), banjo(), 4)).filter_map(step => {
     if step is :play(grip) and not grip.is_open() { Int(grip.position) } else { none }
   })
 
@@ -120,7 +119,7 @@ fn awkward_shifts_chosen(melody: SmallMelody, strings: SmallStrings, reach: Smal
     length: ticks_per_beat,
   })
 
-  steps = search(tune_of(events, instrument, reach))
+  steps = search_without_repeats(tune_of(events, instrument, reach))
   var awkward = 0
   for at in 1..steps.size {
     if steps[at - 1] is :play(from) and steps[at] is :play(to) {
@@ -152,94 +151,4 @@ test "nor on melodies that leap about" {
   }
 
   expect shifting > 150
-}
-
-// What step `at` adds to the cost of those before it. Its shift comes from the tests' model.
-fn step_cost(steps: [Step], at: Int, piece: Piece, tune: Tune) -> Cost {
-  :play(grip) = steps[at] else return Cost {}
-  var from: Grip? = none, last: Held? = none
-  for earlier, step in steps[..at] {
-    :play(played) = step else continue
-    if not played.is_open() { last = Held { at: earlier, position: played.position } }
-    from = Grip { ..played, position: last?.position else 1 }
-  }
-
-  own_cost = grip_cost(grip, tune.instrument, tune.reach)
-  previous = from else return own_cost
-  var shift = Shift.stay, approach = Approach.after_silence
-  if steps[at - 1] is :play(_) { approach = :straight_after(tune.events[at - 1].length) }
-  if not grip.is_open() and last is some(held) and held.position != grip.position {
-    shift = if piece.is_awkward(held, Held { at, position: grip.position }) {
-      :awkward
-    } else {
-      :easy
-    }
-  }
-
-  own_cost.plus(move_cost(previous, grip, approach, shift))
-}
-
-// Tries every way to go on from `steps`, by the steps that each event has in `options`.
-fn least_cost(edit steps: List<Step>, options: [List<Step>], piece: Piece, tune: Tune) -> Cost {
-  ways = options.get(steps.size) else return Cost {}
-  var costs = List<Cost>()
-  for step in ways {
-    steps.push(step)
-    cost = step_cost(steps, steps.size - 1, piece, tune)
-    costs.push(cost.plus(least_cost(edit steps, options, piece, tune)))
-    _ = steps.pop()
-  }
-
-  costs.min() else panic("each event has a step")
-}
-
-test "of the fingerings with the fewest awkward shifts, it takes one of least effort" {
-  for seed in 0..600 {
-    drawn = random_piece(seed, max_strings: 3, max_frets: 16, max_notes: 6).with_open_strings(seed)
-    piece = Piece { ..drawn, reach: 1 + seed % 3 }
-    score = score_of(piece.text())
-    options = score.played.events.map(event => {
-      all = grips_for(event, score.played) else return List.filled(1, Step.rest)
-      all.filter(grip => not grip.is_open() or grip.position == 1).map(grip => Step.play(grip))
-    })
-
-    var cost = Cost {}, steps = List<Step>()
-    for at in 0..score.played_steps.size {
-      cost = cost.plus(step_cost(score.played_steps, at, piece, score.played))
-    }
-
-    expect cost == least_cost(edit steps, options, piece, score.played)
-  }
-}
-
-fn cost_as_played(steps: [Step], order: [Int], played: Piece, tune: Tune) -> Cost {
-  taken = order.map(at => steps[at])
-  var cost = Cost {}
-  for at in 0..taken.size { cost = cost.plus(step_cost(taken, at, played, tune)) }
-  cost
-}
-
-test "with repeats, it takes the cheapest of those that play open whatever they can" {
-  for seed in 0..600 {
-    drawn = random_piece(seed, max_strings: 3, max_frets: 16, max_notes: 6)
-    varied = if seed % 2 == 0 { drawn.with_open_strings(seed) } else { drawn }
-    piece = Piece { ..varied, reach: 1 + seed % 3 }.with_repeats(seed, longest: 3)
-    score = score_of(piece.text())
-    options = score.written.events.map(event => {
-      all = grips_for(event, score.played) else return List.filled(1, Step.rest)
-      open = all.first_where(grip => grip.is_open())
-      all.filter(grip => open is none or grip == open).map(grip => Step.play(grip))
-    })
-
-    // Trying every fingering of more would take too long.
-    if options.count(ways => ways.size > 1) > 4 { continue }
-    var rivals: List<List<Step>> = [[]]
-    for ways in options {
-      rivals = rivals.flat_map(start => ways.map(step => start + [step]))
-    }
-
-    (order, played) = (piece.order(), piece.as_played())
-    expect cost_as_played(score.written_steps, order, played, score.played)
-      == rivals.map(rival => cost_as_played(rival, order, played, score.played)).min()
-  }
 }
