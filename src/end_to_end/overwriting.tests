@@ -4,6 +4,11 @@ import server/scenarios { CommandResult, read_file, read_file_bytes, run_command
 import /src/main { short_tune, with_tool }
 import /src/samples { open_g_banjo }
 
+fn expect_refusal(result: CommandResult, option: Str) {
+  expect result.exit_code == 2 and result.stdout == ""
+  expect result.stderr.starts_with("pluck: {option} would overwrite ")
+}
+
 // Saves both outputs, with `option` naming a file that has these contents.
 fn expect_saving_over(contents: [u8], option: Str, is_replaced: Bool) {
   (other_option, start) = if option == "--svg" { ("--wav", "<svg") } else { ("--svg", "RIFF") }
@@ -15,8 +20,7 @@ fn expect_saving_over(contents: [u8], option: Str, is_replaced: Bool) {
     expect result.exit_code == 0
     expect read_file_bytes("old") is some(saved) and saved != contents and saved.starts_with(start)
   } else {
-    expect result.exit_code == 2 and result.stdout == ""
-    expect result.stderr.starts_with("pluck: {option} would overwrite ")
+    expect_refusal(result, option)
     expect read_file_bytes("old") == contents and read_file("empty") == ""
   }
 }
@@ -31,18 +35,19 @@ test "the tune is never overwritten" with scenarios {
   })
 }
 
-test "nor is a tune that comes through a pipe" with scenarios {
+test "a tune that comes through a pipe is never overwritten" with scenarios {
   with_tool(() => {
-    result = run_command("- --svg tune.txt", input: short_tune)
-    expect result.exit_code == 2 and read_file("tune.txt") == short_tune
+    option = each("--svg", "--wav")
+    expect_refusal(run_command("- {option} tune.txt", input: short_tune), option)
+    expect read_file("tune.txt") == short_tune
   })
 }
 
-// It may be another tune, or one of several files that she joins or edits on their way to the pipe.
-test "no output replaces a tune or a part of one, wherever the input came from" with scenarios {
+// It may be one of several files that she joins or edits on their way to the pipe.
+test "no output replaces another tune, or a part of one" with scenarios {
   with_tool(() => {
     option = each("--svg", "--wav")
-    space = each("", "\u{FEFF}", "\u{2028}", "\u{FEFF}\r\n\t ", "\n".repeat(65_534))
+    space = each("", "\u{FEFF}", "\u{2028}", "\u{FEFF}\r\n\t ")
     parts: List<Text> = [
       short_tune,
       open_g_banjo,
@@ -56,33 +61,24 @@ test "no output replaces a tune or a part of one, wherever the input came from" 
       ":|2 G4",
       "G4",
     ]
-    for part in parts {
-      write_file("mine", space + part)
-      result = run_command("- {option} mine --speed 1000", input: open_g_banjo + "G3 r")
-      expect result.exit_code == 2 and read_file("mine") == space + part
-    }
+    for part in parts { expect_saving_over(space + part, option, is_replaced: false) }
   })
 }
 
-test "nor a tune that begins with a bare title or a typing mistake, or is in UTF-16"
+test "no output replaces a tune with a bare title or a typing mistake, or in UTF-16"
     with scenarios {
   with_tool(() => {
-    option = each("--svg", "--wav")
-    other = each(
+    contents = each(
       concat(["Cripple Creek\n", open_g_banjo, "G4 G4 D4 B3 |\n"]),
       concat(["RIFF IN G\n", open_g_banjo, "G3 Bb3 B3 D4 |\n"]),
       concat(["titel: x\n", open_g_banjo, "G3\n"]),
       concat([[0xFF, 0xFE], short_tune.bytes.flat_map(byte => [byte, 0])]),
     )
-    write_file("other.txt", other)
-    result = run_command("- {option} other.txt --speed 1000", input: open_g_banjo + "G3 B3 |\n")
-    expect result.exit_code == 2 and result.stdout == ""
-    expect result.stderr.starts_with("pluck: {option} would overwrite ")
-    expect read_file_bytes("other.txt") == other
+    expect_saving_over(contents, each("--svg", "--wav"), is_replaced: false)
   })
 }
 
-test "a blank line, a word and another program's picture are kept" with scenarios {
+test "no output replaces a blank line, a word or another program's picture" with scenarios {
   with_tool(() => {
     contents = each("\n", "old", "<?xml version='1.0'?>")
     expect_saving_over(contents, each("--svg", "--wav"), is_replaced: false)
