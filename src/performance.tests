@@ -42,7 +42,7 @@ test "a pressed note rings until the hand leaves" {
   expect level_in_beat(sound_of(quick_banjo + "E3 B3 B3 C6 r"), 1, 164.81) < 0.002
 }
 
-test "it stops when the hand sets off, at any practice speed" {
+test "a pressed note's voice stops when the hand sets off, at any practice speed" {
   (tempo, half_beats) = each((60, 4), (120, 3), (240, 2))
   speed = each(50, 100)
   voices = Performance(score_of(leap + "tempo: {tempo}"), speed).voices

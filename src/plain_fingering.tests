@@ -139,7 +139,7 @@ test "no fingering has fewer awkward shifts" (
 }
 
 // Generated melodies are mostly too short or too easy to need a shift.
-test "nor on melodies that leap about" {
+test "no fingering of a melody that leaps about has fewer awkward shifts" {
   var rng = random.new(1), shifting = 0
   for _ in 0..300 {
     strings: SmallStrings = [(60, 0), (rng.between(60, 66), rng.below(3))]

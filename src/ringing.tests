@@ -32,7 +32,7 @@ test "every finger lets go at the last open string or unplayable note before a s
   expect end_of(steps, each(0, 1)) == 3
 }
 
-test "they let go earlier for a longer one" {
+test "the fingers let go earlier for a longer shift" {
   free = each(play(2, 0, 0), Step.unplayable)
   (position, end) = each((u8(13), 4), (u8(14), 3))
   steps = [play(0, 2, 2), play(1, 3, 3), free, free, free, play(3, position, 1, position)]

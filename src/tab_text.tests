@@ -161,7 +161,7 @@ test "the printed count and ! marks are the fewest that brute force finds, on an
   expect shifting > 150 and shifting_on_wide_frets > 60
 }
 
-test "so are those of tunes with many open strings, where the tempo decides" {
+test "the printed ! marks are the fewest among many open strings, where the tempo decides" {
   var hurried = 0
   for seed in 0..2000 {
     piece = random_piece(seed, max_strings: 3, max_frets: 20, max_notes: 8).with_open_strings(seed)
@@ -173,7 +173,7 @@ test "so are those of tunes with many open strings, where the tempo decides" {
   expect hurried > 100
 }
 
-test "so is the count with a capo, with repeats or without" {
+test "the printed count of awkward shifts is the fewest with a capo, with repeats or without" {
   var shifting = 0, blocked = 0
   for seed in 0..600 {
     drawn = random_piece(seed, max_strings: 3, max_frets: 20, max_notes: 6).with_capo(seed)

@@ -73,12 +73,12 @@ test "a sharp before any note's name is refused, at any place in any line" (seed
   }
 }
 
-test "so is one that's joined to a setting's colon, or at either end of the range" {
+test "a sharp written first is refused next to a setting's colon, and at either end of the range" {
   word = each("#C0", "#F3", "#B9")
   expect refusal("strings:{word} A3").starts_with("line 1: {word} isn't a note or a comment")
 }
 
-test "so is a note's name after any number of sharps" {
+test "a note's name after any number of sharps is refused" {
   word = "#".repeat(each(2, 3, 40)) + each("F4", "A1", "F#4:2", "Bb3#")
   expect parse(open_g_banjo + "G3 {word} B3") fails :sharp_first(4, _)
   expect refusal("strings: D3 {word}").starts_with("line 1: {word} isn't a note or a comment")
@@ -89,7 +89,7 @@ test "sharps before anything that names no note start a comment" {
   expect parse(open_g_banjo + "G3 {comment} B3").events.size == 1
 }
 
-test "other comments, what's inside them and titles aren't taken for sharps" {
+test "a comment that begins with no note, its words and a title aren't taken for sharps" {
   comment = each("#", "# A3 #F4", "#verse #F4", "#A part", "#2", "#H3", "#Am7", "#bar2", "#é1")
   tune = parse("title: Study #A3\n{open_g_banjo}tempo: 80 {comment}\n{comment}\nG3 {comment}\nB3")
   expect tune.title == "Study #A3" and tune.tempo == 80
@@ -157,7 +157,7 @@ test "a capo is anywhere below the last fret, and 0 is none" {
   expect parse("capo: {fret}\n{open_g_banjo}G4").instrument == Instrument { ..banjo(), capo: fret }
 }
 
-test "any other capo is refused with its line, before or after the frets" {
+test "a capo that isn't a fret below the last is refused with its line, wherever that is" {
   capo = "capo: " + each("22", "23", "119", "120", "-1", "1.5", "2 3", "II", "", "9".repeat(30))
   expect parse("{capo}\n{open_g_banjo}G4") fails :bad_setting(1, :capo)
   expect parse("{open_g_banjo}G4\n{capo}") fails :bad_setting(5, :capo)
