@@ -219,3 +219,34 @@ test "a capo at the last fret is refused" with scenarios {
       == CommandResult { exit_code: 2, stderr: "pluck: line 1: capo has to be {wanted}\n" }
   })
 }
+
+test "a capo on a dulcimer with a short string gets both cautions" with scenarios {
+  with_tool(() => {
+    tune = """
+      strings: A4@4 D4
+      frets: 7
+      reach: 1
+      steps: 2 2 1 2 2 1 2
+      capo: 1
+      D4 E4 F4 G4 A4 |
+      """
+    expect_page("-", tune, exit_code: 1, """
+      Tuned A4@4 D4, capo 1, for a reach of 1 fret, at 100 beats a minute.
+      5 notes, 0 shifts of the hand, 0 awkward.
+      The capo doesn't raise string 2, which still sounds A4.
+      Every fret is counted, even an extra one such as a dulcimer's 6+.
+
+      bar 1
+      note     D4    E4    F4    G4    A4
+      beats    1     1     1     1     1
+      1 D4   |-?-----0-----?-----2-----------|
+      2 A4   |-?-----------?-----------0-----|
+      finger                     1
+      hand                       2
+
+      ? D4 in bar 1 (line 6) can't be played: the capo is in its way
+      ? F4 in bar 1 (line 6) can't be played: no string has a fret for it
+      """)
+    expect run_command("-", input: tune).stderr.contains("no string has a fret for it")
+  })
+}

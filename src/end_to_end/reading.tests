@@ -42,6 +42,24 @@ test "comments and a title may have sharps in them" with scenarios {
   })
 }
 
+test "a tune from Windows is read, in either case and with any accidentals" with scenarios {
+  with_tool(() => {
+    tune = "\u{FEFF}Strings: g3\r\nFRETS:12\r\nreach: 1\r\n"
+      + "g3:1/3 a♭3 F##3 R:0.25 b♭3:6/4 | #F G3\r\n"
+    expect_page("-", tune, exit_code: 0, """
+      Tuned G3, for a reach of 1 fret, at 100 beats a minute.
+      4 notes, 1 shift of the hand, 0 awkward.
+
+      bar 1
+      note     G3  A♭3 F##3 rest B♭3
+      beats    1/3 1/3 1/3  1/4  3/2
+      1 G3   |-0---1---0---------3-----|
+      finger       1             1
+      hand         1             3
+      """)
+  })
+}
+
 test "decimals, settings after the melody, and saving over old outputs all work" with scenarios {
   with_tool(() => {
     write_file("old.svg", "<svg width=\"1\" height=\"1\"></svg>\n")
@@ -105,6 +123,15 @@ test "a setting in the middle of the melody is refused" with scenarios {
     advice = "applies to the whole tune, so it has to come before or after the melody"
     expect run_command("-", input: open_g_banjo + "G3 A3 |\n{name}: {value}\nB3 D4\n")
       == CommandResult { exit_code: 2, stderr: "pluck: line 5: {name} {advice}\n" }
+  })
+}
+
+test "a capo at the last fret is refused for that, even in the middle of the melody"
+    with scenarios {
+  with_tool(() => {
+    wanted = "the fret that it's at, from 0 to one less than the number of frets"
+    expect run_command("-", input: "strings: G3\nfrets: 12\nreach: 1\nG3\ncapo: 12\nA3\n")
+      == CommandResult { exit_code: 2, stderr: "pluck: line 5: capo has to be {wanted}\n" }
   })
 }
 

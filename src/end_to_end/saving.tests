@@ -16,7 +16,12 @@ test "the sound is saved at practice speed" with scenarios {
 
 test "a sound that's too long for a WAV file is refused" with scenarios {
   with_tool(() => {
-    expect run_command("- --wav a.wav", input: open_g_banjo + "tempo: 1\nG3:600") == CommandResult {
+    // At the usual 70%, 547 is the fewest whole beats that are too many.
+    tune = each(
+      open_g_banjo + "tempo: 1\nG3:600",
+      "strings: G3\nfrets: 12\nreach: 1\ntempo: 1\nG3:547 |\n",
+    )
+    expect run_command("- --wav a.wav", input: tune) == CommandResult {
       exit_code: 2,
       stderr: "pluck: the sound would last over 13 hours, which is too long for a WAV file\n",
     }
@@ -41,6 +46,13 @@ test "naming one file for both outputs changes nothing" with scenarios {
     expect run_command("- --svg {name} --wav ./{name} --speed 1000", input: open_g_banjo + "G3 r")
       == CommandResult { exit_code: 2, stderr: "pluck: --svg would overwrite the sound\n" }
     expect read_file_bytes("old.svg")?.size == 6 and read_file_bytes("new.svg") is none
+  })
+}
+
+test "one file for both outputs is refused, even with no extension" with scenarios {
+  with_tool(() => {
+    expect run_command("- --svg out --wav ./out", input: "strings: G3\nfrets: 12\nreach: 1\nG3 |\n")
+      == CommandResult { exit_code: 2, stderr: "pluck: --svg would overwrite the sound\n" }
   })
 }
 
