@@ -7,12 +7,22 @@ pub type Fret = Int where 0 <= it <= 119
 // `nut` is the fret where the string starts: 0 for most strings, and 5 for a banjo's short one.
 pub data String { open: Note, nut: Fret = 0 }
 
-// The strings and the frets are as they'd be without the capo.
+// The frets, and how far apart they are. `steps` is as she wrote it, so a short neck may not use
+// all of it. `semitones` is worked out from it, and only this module can make or change either.
+pub type Neck {
+  pub readonly steps: List<u8>,
+  pub readonly semitones: List<u16>,  // From a full-length open string to each fret, from fret 0.
+}
+  claim has_steps(@semitones, @steps)
+
+// The strings and the neck are as they'd be without the capo.
 pub data Instrument {
   strings: List<String>,  // The first is string 1, the top line of the tablature.
-  semitones: List<u16>,   // How far above a full-length open string each fret is, from fret 0.
-  capo: Fret = 0,         // The fret that it's at, or 0 if there's none.
-} where capo + 2 <= semitones.size <= 120, every string in strings { string.nut < semitones.size }
+  neck: Neck,
+  capo: Fret = 0,  // The fret that it's at, or 0 if there's none.
+}
+  where capo + 2 <= neck.semitones.size <= 120,
+    every string in strings { string.nut < neck.semitones.size }
 
 // Fret 0 is the open string. Other frets are counted along the neck from the capo, even on a short
 // string.
@@ -27,28 +37,31 @@ pub spec fn has_steps(semitones: [u16], steps: [u8]) -> Bool {
   }
 }
 
-pub fn fret_semitones(fret_count: Fret, steps: [u8]) -> List<u16> {
+pub fn Neck.new(fret_count: Fret, steps: [u8]) -> Neck {
   require steps.size > 0
-  claim result.size == fret_count + 1
-  claim has_steps(result, steps)
+  claim result.semitones.size == fret_count + 1
+  claim result.steps == steps
 
   // On a guitar or a banjo, fret 7 is seven semitones up.
   claim if steps == [1] {
-    every fret, above_open in result { above_open == fret }
+    every fret, above_open in result.semitones { above_open == fret }
   }
 
   var semitones: List<u16> = [0]
   for fret in 0..fret_count { semitones.push(semitones[fret] + steps[fret % steps.size]) }
-  semitones
+  Neck { steps, semitones }
 }
 
 // The neck's last fret, counted from the capo.
-pub fn Instrument.last_fret(self) -> Fret { @semitones.size - 1 - @capo }
+pub fn Instrument.last_fret(self) -> Fret { @neck.semitones.size - 1 - @capo }
+
+// Whether there's a capo, but it doesn't raise this string, which starts at or above it.
+pub fn Instrument.capo_misses(self, string: Size) -> Bool { 0 < @capo <= @strings[string].nut }
 
 // What a string sounds with no finger on it. A capo doesn't touch one that starts above it.
 pub fn Instrument.open_pitch(self, string: Size) -> Int {
   String { open, nut } = @strings[string]
-  open.pitch + @semitones[max(nut, @capo)] - @semitones[nut]
+  open.pitch + @neck.semitones[max(nut, @capo)] - @neck.semitones[nut]
 }
 
 // Whether the instrument has this string and fret, and they give exactly this pitch.
@@ -60,8 +73,8 @@ pub spec fn Instrument.sounds(self, string: Int, fret: Int, pitch: Int) -> Bool 
   // The capo or a finger holds the string at this fret of the neck.
   held = @capo + fret
   fret >= 0
-    and nut < held < @semitones.size
-    and open.pitch + @semitones[held] - @semitones[nut] == pitch
+    and nut < held < @neck.semitones.size
+    and open.pitch + @neck.semitones[held] - @neck.semitones[nut] == pitch
 }
 
 // A capo moves no fret, and adds no note. Whatever she presses is a fret above it that the string
@@ -76,7 +89,7 @@ pub proof fn a_capo_only_renumbers_frets(instrument: Instrument, place: Place, p
 
 pub spec fn Instrument.can_play(self, pitch: Int) -> Bool {
   any string in 0..@strings.size {
-    any fret in 0..@semitones.size { @sounds(string, fret, pitch) }
+    any fret in 0..@neck.semitones.size { @sounds(string, fret, pitch) }
   }
 }
 
@@ -90,9 +103,11 @@ pub fn Instrument.places(self, pitch: Pitch) -> List<Place> {
   var places = List<Place>()
   for index, string in @strings {
     if @open_pitch(index) == pitch { places.push(Place { string: index, fret: 0 }) }
-    wanted = pitch - string.open.pitch + @semitones[string.nut]
-    for held in max(string.nut, @capo) + 1..@semitones.size {
-      if @semitones[held] == wanted { places.push(Place { string: index, fret: held - @capo }) }
+    wanted = pitch - string.open.pitch + @neck.semitones[string.nut]
+    for held in max(string.nut, @capo) + 1..@neck.semitones.size {
+      if @neck.semitones[held] == wanted {
+        places.push(Place { string: index, fret: held - @capo })
+      }
     }
   }
 
@@ -109,10 +124,10 @@ pub fn Instrument.why_unplayable(self, pitch: Pitch) -> Str {
     return "the capo is in its way"
   }
 
-  top = @semitones[@semitones.size - 1]
+  top = @neck.semitones[@neck.semitones.size - 1]
   if @strings.all(string => pitch < string.open.pitch) {
     "it's below the lowest string"
-  } else if @strings.all(string => pitch > string.open.pitch + top - @semitones[string.nut]) {
+  } else if @strings.all(string => pitch > string.open.pitch + top - @neck.semitones[string.nut]) {
     "it's above the highest fret"
   } else {
     "no string has a fret for it"

@@ -30,13 +30,19 @@ test "frets are counted from the capo, and end where the neck does" {
 
 test "a capo raises a short string only by the frets that it's past that string's start" {
   (capo, open, next, fret) = each((2, "G4", "G#4", 4), (5, "G4", "G#4", 1), (7, "A4", "A#4", 1))
-  short = Instrument { strings: [string("G4", 5)], semitones: fret_semitones(22, [1]), capo }
+  short = Instrument { strings: [string("G4", 5)], neck: Neck(22, [1]), capo }
   expect places_of(short, open) == [(1, 0)] and places_of(short, next) == [(1, fret)]
 }
 
+test "a capo misses a string that starts at or above it, and no other" {
+  (capo, is_missed) = each((0, false), (2, true), (5, true), (6, false))
+  clamped = Instrument { ..banjo(), capo }
+  expect clamped.capo_misses(4) == is_missed and not clamped.capo_misses(each(0..4))
+}
+
 test "a capo on a dulcimer gives its fret's pitch, and leaves the other frets where they are" {
-  semitones = fret_semitones(5, [2, 2, 1, 2, 2, 1, 2])
-  dulcimer = Instrument { strings: [string("D4")], semitones, capo: 1 }
+  neck = Neck(5, [2, 2, 1, 2, 2, 1, 2])
+  dulcimer = Instrument { strings: [string("D4")], neck, capo: 1 }
   for fret, name in ["E4", "F#4", "G4", "A4", "B4"] {
     expect places_of(dulcimer, name) == [(1, fret)]
   }
@@ -45,10 +51,7 @@ test "a capo on a dulcimer gives its fret's pitch, and leaves the other frets wh
 }
 
 test "a dulcimer has only the notes of its scale" {
-  dulcimer = Instrument {
-    strings: [string("D4")],
-    semitones: fret_semitones(9, [2, 2, 1, 2, 2, 1, 2]),
-  }
+  dulcimer = Instrument { strings: [string("D4")], neck: Neck(9, [2, 2, 1, 2, 2, 1, 2]) }
 
   for fret, name in ["D4", "E4", "F#4", "G4", "A4", "B4", "C5", "D5", "E5", "F#5"] {
     expect places_of(dulcimer, name) == [(1, fret)]

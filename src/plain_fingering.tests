@@ -1,6 +1,6 @@
 import random
 import ./hand { Reach }
-import ./instrument { Instrument, String, fret_semitones }
+import ./instrument { Instrument, Neck, String }
 import ./melody { ticks_per_beat }
 import ./pieces { Course, Piece, Written }
 import ./pitch { Note }
@@ -48,7 +48,7 @@ test "the short string is pressed only when that helps" {
 }
 
 fn positions(melody: Str, reach: Reach) -> List<Int> {
-  one_string = Instrument { strings: [string("C4")], semitones: fret_semitones(12, [1]) }
+  one_string = Instrument { strings: [string("C4")], neck: Neck(12, [1]) }
   search_without_repeats(tune_of(events_of(melody), one_string, reach)).filter_map(step => {
     if step is :play(grip) { Int(grip.position) } else { none }
   })
@@ -111,7 +111,7 @@ fn fewest_awkward(melody: SmallMelody, strings: SmallStrings, reach: SmallReach)
 fn awkward_shifts_chosen(melody: SmallMelody, strings: SmallStrings, reach: SmallReach) -> Int {
   instrument = Instrument {
     strings: strings.map(((pitch, nut)) => String { open: Note { pitch, name: "" }, nut }),
-    semitones: fret_semitones(small_fret_count, [1]),
+    neck: Neck(small_fret_count, [1]),
   }
 
   events = melody.map(written => Event {

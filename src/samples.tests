@@ -1,5 +1,5 @@
 // Instruments and melodies that several modules' tests use.
-import ./instrument { Fret, Instrument, String, fret_semitones }
+import ./instrument { Fret, Instrument, Neck, String }
 import ./melody { Event, Melody }
 import ./pitch { Note, parse_note }
 import ./score { Score }
@@ -13,7 +13,7 @@ pub fn string(name: Str, nut: Fret = 0) -> String { String { open: note(name), n
 pub fn banjo() -> Instrument {
   Instrument {
     strings: [string("D4"), string("B3"), string("G3"), string("D3"), string("G4", 5)],
-    semitones: fret_semitones(22, [1]),
+    neck: Neck(22, [1]),
   }
 }
 

@@ -36,8 +36,8 @@ pub type Score {
   // She never presses at or behind the capo, or past the neck's last fret.
   claim every step in @written_steps {
     if step is :play(grip) and grip.finger != 0 {
-      neck = @written.instrument
-      neck.capo < neck.capo + grip.position <= neck.capo + grip.fret < neck.semitones.size
+      Instrument { capo, neck, .. } = @written.instrument
+      capo < capo + grip.position <= capo + grip.fret < neck.semitones.size
     }
   }
   // No other such fingering has fewer awkward shifts as played. Without signs, that's any other.
@@ -198,15 +198,16 @@ pub fn Score.summary(self) -> List<Text> {
 
 // A line for each way in which players' habits would have her sound the wrong pitch.
 fn Score.cautions(self) -> List<Text> {
+  instrument = @written.instrument
   var lines = List<Text>()
-  for index, string in @written.instrument.strings {
-    if 0 < @written.instrument.capo <= string.nut {
+  for index, string in instrument.strings {
+    if instrument.capo_misses(index) {
       name = string.open.name
       lines.push("The capo doesn't raise string {index + 1}, which still sounds {name}.")
     }
   }
 
-  if @written.fret_steps.any(step => step != 1) {
+  if instrument.neck.steps.any(step => step != 1) {
     lines.push("Every fret is counted, even an extra one such as a dulcimer's 6+.")
   }
 

@@ -1,6 +1,6 @@
 // A tune's file: settings such as `reach: 4`, one to a line, and the melody on the other lines.
 import ./hand { Reach }
-import ./instrument { Fret, Instrument, String, fret_semitones, has_steps }
+import ./instrument { Fret, Instrument, Neck, String, has_steps }
 import ./melody { Event, Melody }
 import ./pitch { parse_note }
 import ./repeats { BadSign, Section, Sign, find_sections }
@@ -10,7 +10,6 @@ pub type Tempo = Int where 1 <= it <= 10_000  // Beats a minute.
 pub data Tune {
   title: Text,
   instrument: Instrument,
-  fret_steps: List<u8> = [1],  // As she wrote them. A short neck may not have them all.
   reach: Reach,
   tempo: Tempo,
   events: List<Event>,
@@ -213,9 +212,9 @@ fn assemble(settings: Settings, events: [Event], sections: [Section]) -> Tune {
   // The tune has the instrument, the reach and the melody that were read.
   claim if succeeds {
     result.instrument.strings == settings.strings
-      and result.instrument.semitones.size - 1 == settings.frets
+      and result.instrument.neck.semitones.size - 1 == settings.frets
       and result.instrument.capo == settings.capo
-      and has_steps(result.instrument.semitones, settings.steps)
+      and has_steps(result.instrument.neck.semitones, settings.steps)
   }
 
   claim if succeeds { result.reach == settings.reach and result.events == events }
@@ -235,15 +234,6 @@ fn assemble(settings: Settings, events: [Event], sections: [Section]) -> Tune {
     if first.line < line < last.line { fail Mistake.setting_in_melody(line, setting) }
   }
 
-  semitones = fret_semitones(frets, settings.steps)
-  instrument = Instrument { strings, semitones, capo: settings.capo }
-  Tune {
-    title: settings.title,
-    instrument,
-    fret_steps: settings.steps,
-    reach,
-    tempo: settings.tempo,
-    events,
-    sections,
-  }
+  instrument = Instrument { strings, neck: Neck(frets, settings.steps), capo: settings.capo }
+  Tune { title: settings.title, instrument, reach, tempo: settings.tempo, events, sections }
 }

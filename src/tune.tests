@@ -23,8 +23,8 @@ test "a tune with every part" {
 
 test "the steps repeat along the neck, and are semitones unless they're given" {
   neck = "strings: D4\nfrets: 9\nreach: 4\nD4\n"
-  expect parse(neck).instrument.semitones == [0, 1, 2, 3, 4, 5, 6, 7, 8, 9]
-  expect parse(neck + "steps: 2 2 1 2 2 1 2").instrument.semitones
+  expect parse(neck).instrument.neck.semitones == [0, 1, 2, 3, 4, 5, 6, 7, 8, 9]
+  expect parse(neck + "steps: 2 2 1 2 2 1 2").instrument.neck.semitones
     == [0, 2, 4, 5, 7, 9, 10, 12, 14, 16]
 }
 
@@ -165,7 +165,9 @@ test "a capo that isn't a fret below the last is refused with its line, wherever
 
 test "the largest values are accepted" {
   tune = parse("strings: C0@119\nfrets: 119\nsteps: 12\nreach: 119\ntempo: 10000\nB9:10000")
-  expect tune.instrument.semitones.last() == 1428 and tune.reach == 119 and tune.tempo == 10_000
+  expect tune.instrument.neck.semitones.last() == 1428
+    and tune.reach == 119
+    and tune.tempo == 10_000
 }
 
 fn message_for(ending: Str) -> Text { refusal("strings: G4@5\nreach: 4\n" + ending) }
