@@ -192,7 +192,10 @@ pub fn parse(text: Str) -> Tune {
     fail Mistake.bad_sign(problem)
   }
 
-  assemble(settings, melody.events, sections)
+  tune = assemble(settings, melody.events, sections)
+  check_has_notes(tune.events)
+  check_outside_melody(settings, tune.events)
+  tune
 }
 
 fn add_words(edit melody: Melody, words: Str, line: Int) {
@@ -206,8 +209,6 @@ fn add_words(edit melody: Melody, words: Str, line: Int) {
   }
 }
 
-// The strings, the frets and the reach have no defaults, since a wrong guess would give a fingering
-// that she can't play.
 fn assemble(settings: Settings, events: [Event], sections: [Section]) -> Tune {
   // The tune has the instrument, the reach and the melody that were read.
   claim if succeeds {
@@ -220,20 +221,40 @@ fn assemble(settings: Settings, events: [Event], sections: [Section]) -> Tune {
   claim if succeeds { result.reach == settings.reach and result.events == events }
   claim if succeeds { result.sections == sections }
 
+  (strings, frets, reach) = required_settings(settings)
+  instrument = build_instrument(strings, frets, settings)
+  Tune { title: settings.title, instrument, reach, tempo: settings.tempo, events, sections }
+}
+
+// The strings, the frets and the reach have no defaults, since a wrong guess would give a fingering
+// that she can't play.
+fn required_settings(settings: Settings) -> (List<String>, Fret, Reach) {
   strings = settings.strings else fail Mistake.missing_setting(:strings)
   frets = settings.frets else fail Mistake.missing_setting(:frets)
   reach = settings.reach else fail Mistake.missing_setting(:reach)
+  (strings, frets, reach)
+}
+
+// Each string has to start on the neck, and the capo has to leave a fret to press.
+fn build_instrument(strings: [String], frets: Fret, settings: Settings) -> Instrument {
   if strings.first_where(string => string.nut > frets) is some(string) {
     fail Mistake.nut_past_frets(string.open.name, string.nut)
   }
 
   if settings.capo >= frets { fail Mistake.bad_setting(settings.lines[:capo], :capo) }
+  Instrument { strings, neck: Neck(frets, settings.steps), capo: settings.capo }
+}
+
+fn check_has_notes(events: [Event]) {
   if events.all(event => event.note is none) { fail Mistake.no_notes }
+}
+
+// A setting applies to the whole tune, so one in the middle would change the notes before it.
+fn check_outside_melody(settings: Settings, events: [Event]) {
+  require events.size > 0
+
   (first, last) = (events[0], events[events.size - 1])
   for setting, line in settings.lines {
     if first.line < line < last.line { fail Mistake.setting_in_melody(line, setting) }
   }
-
-  instrument = Instrument { strings, neck: Neck(frets, settings.steps), capo: settings.capo }
-  Tune { title: settings.title, instrument, reach, tempo: settings.tempo, events, sections }
 }

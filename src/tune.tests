@@ -182,6 +182,13 @@ test message_for {
   "frets: 9"     => "the tune has no notes"
 }
 
+test "of several mistakes, a missing setting comes first, and the melody's come last" {
+  expect parse("r\nstrings: G4@5\nfrets: 4\ncapo: 4\nr") fails :missing_setting(:reach)
+  expect parse("r\nstrings: G4@5\nfrets: 4\ncapo: 4\nreach: 1\nr") fails :nut_past_frets("G4", 5)
+  expect parse("r\nstrings: G4\nfrets: 4\ncapo: 4\nreach: 1\nr") fails :bad_setting(4, :capo)
+  expect parse("r\nstrings: G4\nfrets: 4\nreach: 1\nr") fails :no_notes
+}
+
 test "nothing about the instrument or the hand is guessed" {
   expect parse("frets: 5\nreach: 4\nG4") fails :missing_setting(:strings)
   expect parse("strings: G4\nreach: 4\nG4") fails :missing_setting(:frets)
