@@ -1,10 +1,9 @@
 // Tablature as a picture. It shows what the text does, and also how long each note rings.
 import markup
 import unicode/wrapping
-import ./effort { Shift }
 import ./hand { Grip }
-import ./layout { Ending, Row, Signs, ends_bar }
-import ./melody { Event, beats_text, ticks_per_beat }
+import ./layout { Column, Ending, Row, columns_of }
+import ./melody { ticks_per_beat }
 import ./score { Score }
 
 const page_width = 1000
@@ -25,40 +24,38 @@ const ink = "#26221c"
 const style: Html = embed "tab_style.html"
 const finger_names: List<Text> = ["open string", "1 index", "2 middle", "3 ring", "4 little"]
 
-// Where one row is on the page. `edges` has the left edge of each of its events, then the right
-// edge of the last.
-data Staff { row: Row, top: Int, bottom: Int, edges: List<Int> }
+// One row, and where it is on the page. `edges` has the left edge of each of its columns, then the
+// right edge of the last. Its methods take an event's place in the whole tune.
+data Staff { row: Row, columns: [Column], top: Int, bottom: Int, edges: List<Int> }
 
+fn Staff.column(self, at: Size) -> Column { @columns[at - @row.first] }
 fn Staff.edge(self, at: Size) -> Int { @edges[at - @row.first] }
 fn Staff.x(self, at: Size) -> Int { @edge(at) + bar_padding }
 fn Staff.y(self, string: Size) -> Int { @top + string * string_gap }
 fn Staff.right(self) -> Int { @edges[@edges.size - 1] }
 
 pub fn render(score: Score) -> Text {
-  events = score.written.events
-  shifts = score.written_shifts()
-  signs = layout.signs(score.written)
+  columns = columns_of(score)
   band_ends = find_band_ends(score)
-  widths = List.filled_by(events.size, at => event_width(events, at))
+  widths = columns.map(column => column_width(column))
 
   var parts = List<Html>(), y = heading(edit parts, score)
   var ringing = List<Size>()
-  for row in layout.rows(events, widths, staff_right - staff_left) {
-    if signs[row.first..row.end].any(each => each.ending is not none) { y += ending_height }
+  for row in layout.rows(score.written.events, widths, staff_right - staff_left) {
+    in_row = columns[row.first..row.end]
+    if in_row.any(column => column.signs.ending is not none) { y += ending_height }
     top = y + above_staff
     bottom = top + (score.written.instrument.strings.size - 1) * string_gap
-    staff = Staff { row, top, bottom, edges: edges(widths[row.first..row.end]) }
+    staff = Staff { row, columns: in_row, top, bottom, edges: edges(widths[row.first..row.end]) }
 
     ringing.retain(at => band_ends[at] > row.first)
     for at in row.first..row.end { ringing.push(at) }
-    for at in ringing {
-      parts.push(ring_band(score, staff, at, band_ends[at], signs))
-    }
+    for at in ringing { parts.push(ring_band(columns[at], staff, at, band_ends[at])) }
 
     draw_lines(edit parts, score, staff)
-    draw_signs(edit parts, events, staff, signs)
-    for at in row.first..row.end { parts.push(event_marks(score, staff, at)) }
-    draw_hand(edit parts, score, staff, shifts, signs)
+    draw_signs(edit parts, staff)
+    for at in row.first..row.end { parts.push(event_marks(staff, at)) }
+    draw_hand(edit parts, staff)
     y = bottom + below_staff
   }
 
@@ -78,11 +75,10 @@ pub fn render(score: Score) -> Text {
 }
 
 // A longer note gets more room, though not in proportion, as in printed music.
-fn event_width(events: [Event], at: Size) -> Int {
-  event = events[at]
-  for_length = (52 * 52 * min(event.length, 4 * ticks_per_beat) / ticks_per_beat).isqrt()
-  for_label = 8 * max(beats_text(event.length).size, 4) + 4
-  max(for_length, for_label) + if ends_bar(events, at) { bar_padding / 2 } else { 0 }
+fn column_width(column: Column) -> Int {
+  for_length = (52 * 52 * min(column.event.length, 4 * ticks_per_beat) / ticks_per_beat).isqrt()
+  for_label = 8 * max(column.beats().size, 4) + 4
+  max(for_length, for_label) + if column.ends_bar { bar_padding / 2 } else { 0 }
 }
 
 // Stretches a row to the right margin, unless it's a short one.
@@ -154,12 +150,12 @@ fn find_band_ends(score: Score) -> List<Size> {
 }
 
 // The band runs from the note, which may be in an earlier row, to the step that stops it.
-fn ring_band(score: Score, staff: Staff, at: Size, end: Size, signs: [Signs]) -> Html {
-  :play(grip) = score.written_steps[at] else return ""
+fn ring_band(plucked: Column, staff: Staff, at: Size, end: Size) -> Html {
+  :play(grip) = plucked.step else return ""
   from = if at < staff.row.first { staff_left } else { staff.x(at) }
   until = if end >= staff.row.end {
     staff.right()
-  } else if signs[end - 1].closes {
+  } else if staff.column(end - 1).signs.closes {
     staff.edge(end)
   } else {
     staff.x(end) - 13
@@ -179,16 +175,15 @@ fn draw_lines(edit parts: List<Html>, score: Score, staff: Staff) {
       """)
   }
 
-  events = score.written.events
   parts.push("""
-    <text class="left faint" x="{margin}" y="{staff.top - 36}">bar {events[staff.row.first].bar}</text>
+    <text class="left faint" x="{margin}" y="{staff.top - 36}">bar {staff.columns[0].event.bar}</text>
     <text class="left faint" x="{margin}" y="{staff.top - 20}">beats</text>
     <text class="left faint" x="{margin}" y="{staff.bottom + 30}">finger</text>
     <text class="left faint" x="{margin}" y="{staff.bottom + 56}">hand</text>
     {bar_line(staff, staff_left)}
     """)
   for at in staff.row.first..staff.row.end {
-    if ends_bar(events, at) { parts.push(bar_line(staff, staff.edge(at + 1))) }
+    if staff.column(at).ends_bar { parts.push(bar_line(staff, staff.edge(at + 1))) }
   }
 }
 
@@ -196,16 +191,15 @@ fn bar_line(staff: Staff, x: Int) -> Html {
   "<line class='bar' x1='{x}' y1='{staff.top - 4}' x2='{x}' y2='{staff.bottom + 4}'/>\n"
 }
 
-fn draw_signs(edit parts: List<Html>, events: [Event], staff: Staff, signs: [Signs]) {
+fn draw_signs(edit parts: List<Html>, staff: Staff) {
   for at in staff.row.first..staff.row.end {
-    if signs[at].opens { parts.push(repeat_bar(staff, staff.edge(at), inward: 1)) }
-    if signs[at].closes {
+    signs = staff.column(at).signs
+    if signs.opens { parts.push(repeat_bar(staff, staff.edge(at), inward: 1)) }
+    if signs.closes {
       parts.push(repeat_bar(staff, staff.edge(at + 1), inward: -1))
     }
 
-    if signs[at].ending is some(ending) {
-      parts.push(ending_bracket(ending, at, events, staff, signs))
-    }
+    if signs.ending is some(ending) { parts.push(ending_bracket(ending, at, staff)) }
   }
 }
 
@@ -237,21 +231,15 @@ fn repeat_bar(staff: Staff, x: Int, inward: Int) -> Html {
 
 // A first ending's bracket hooks down where its section closes, and a second's covers one bar.
 // Neither goes on into the next row.
-fn ending_bracket(
-  ending: Ending,
-  first: Size,
-  events: [Event],
-  staff: Staff,
-  signs: [Signs],
-) -> Html {
+fn ending_bracket(ending: Ending, first: Size, staff: Staff) -> Html {
   var last = first
-  while last + 1 < staff.row.end and not signs[last].closes {
-    if ending == :second and ends_bar(events, last) { break }
+  while last + 1 < staff.row.end and not staff.column(last).signs.closes {
+    if ending == :second and staff.column(last).ends_bar { break }
     last += 1
   }
 
   (from, y) = (staff.edge(first) + 3, staff.top - 70)
-  hook = if signs[last].closes { 16 } else { 0 }
+  hook = if staff.column(last).signs.closes { 16 } else { 0 }
   """
     <path class="ending" d="M{from} {y + 16}V{y}H{staff.edge(last + 1) - 3}V{y + hook}" fill="none" stroke="{ink}"/>
     <text class="ending" x="{staff.x(first)}" y="{y + 15}">{ending.label}</text>
@@ -259,11 +247,10 @@ fn ending_bracket(
     """
 }
 
-fn event_marks(score: Score, staff: Staff, at: Size) -> Html {
-  event = score.written.events[at]
-  name = event.note?.name else "rest"
+fn event_marks(staff: Staff, at: Size) -> Html {
+  column = staff.column(at)
   x = staff.x(at)
-  marks: Html = match score.written_steps[at] {
+  marks: Html = match column.step {
     :play(grip) => grip_marks(grip, staff, x)
     :rest => ""
     :unplayable => """
@@ -274,8 +261,8 @@ fn event_marks(score: Score, staff: Staff, at: Size) -> Html {
   }
 
   """
-    <text x="{x}" y="{staff.top - 36}">{name}</text>
-    <text class="faint" x="{x}" y="{staff.top - 20}">{beats_text(event.length)}</text>
+    <text x="{x}" y="{staff.top - 36}">{column.name()}</text>
+    <text class="faint" x="{x}" y="{staff.top - 20}">{column.beats()}</text>
     {marks}
     """
 }
@@ -296,20 +283,16 @@ fn grip_marks(grip: Grip, staff: Staff, x: Int) -> Html {
 }
 
 // A note that shows its position, and the pressed notes in its row until the next that does.
-data Stay { position: Int, shift: Shift, first: Size, last: Size }
+data Stay { first: Size, last: Size }
 
-fn draw_hand(edit parts: List<Html>, score: Score, staff: Staff, shifts: [Shift], signs: [Signs]) {
+fn draw_hand(edit parts: List<Html>, staff: Staff) {
   Row { first, end } = staff.row
-  shown =
-    layout.positions_shown(score.written_steps[first..end], shifts[first..end], signs[first..end])
+  shown = layout.positions_shown(staff.columns)
   var stays = List<Stay>()
   for at in first..end {
-    :play(grip) = score.written_steps[at] else continue
+    :play(grip) = staff.column(at).step else continue
     if grip.is_open() { continue }
-    if shown[at - first] {
-      stays.push(Stay { position: grip.position, shift: shifts[at], first: at, last: at })
-    }
-
+    if shown[at - first] { stays.push(Stay { first: at, last: at }) }
     stays[stays.size - 1].last = at
   }
 
@@ -317,10 +300,10 @@ fn draw_hand(edit parts: List<Html>, score: Score, staff: Staff, shifts: [Shift]
   for stay in stays {
     from = staff.x(stay.first) - 11
     until = staff.x(stay.last) + 11
-    mark = if stay.shift == :awkward { "!" } else { "" }
+    column = staff.column(stay.first)
     parts.push("""
-      <path class="bracket {stay.shift.name}" d="M{from} {y - 5}V{y}H{until}V{y - 5}"/>
-      <text class="{stay.shift.name}" x="{staff.x(stay.first)}" y="{y + 15}">{stay.position}{mark}</text>
+      <path class="bracket {column.shift.name}" d="M{from} {y - 5}V{y}H{until}V{y - 5}"/>
+      <text class="{column.shift.name}" x="{staff.x(stay.first)}" y="{y + 15}">{column.hand_label()}</text>
 
       """)
   }

@@ -1,3 +1,4 @@
+import ./effort { Shift }
 import ./pieces { any_piece, any_piece_with_capo, any_piece_with_repeats }
 import ./player { Action, Dots, Mark, Press, Reading, expect_faithful }
 import ./samples { leap, one_string, open_g_banjo, score_of }
@@ -42,9 +43,12 @@ test "an awkward shift is marked" {
 
 test "a new position gets a new bracket, whether or not it's given a shift" {
   score = score_of(one_string + "C#4 C4 A4")
-  staff = Staff { row: Row { first: 0, end: 3 }, top: 0, bottom: 0, edges: [0, 50, 100, 150] }
+  var columns = columns_of(score)
+  for at, shift in [Shift.stay, :easy, :stay] { columns[at].shift = shift }
+  row = Row { first: 0, end: 3 }
+  staff = Staff { row, columns, top: 0, bottom: 0, edges: [0, 50, 100, 150] }
   var parts = List<Html>()
-  draw_hand(edit parts, score, staff, [:stay, :easy, :stay], layout.signs(score.written))
+  draw_hand(edit parts, staff)
   expect parts.size == 2
 }
 

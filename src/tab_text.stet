@@ -1,40 +1,27 @@
 // Tablature as plain text.
-import ./effort { Shift }
-import ./fingering { Step }
-import ./layout { Row, Signs, ends_bar }
-import ./melody { Event, beats_text, ticks_per_beat }
+import ./layout { Column, columns_of }
+import ./melody { ticks_per_beat }
 import ./score { Score }
 
 const page_width = 80
 const margin_width = 9
 
-// What's printed for one event. `width` leaves out the bar line.
-data Column {
-  name: Text,
-  beats: Text,
-  step: Step,
-  shift: Shift,
-  width: Int,
-  ends_bar: Bool,
-  signs: Signs,
-}
+// One row's columns, and the width of each without its bar line.
+data Staff { columns: [Column], widths: [Int] }
 
 pub fn render(score: Score) -> Text {
-  events = score.written.events
-  shifts = score.written_shifts()
-  signs = layout.signs(score.written)
-  columns = List.filled_by(
-    events.size,
-    at => column(events, at, score.written_steps[at], shifts[at], signs[at]),
-  )
-  widths = columns.map(each => each.width + if each.ends_bar { 2 } else { 0 })
+  columns = columns_of(score)
+  widths = columns.map(column => column_width(column))
+  with_bar_lines =
+    List.filled_by(columns.size, at => widths[at] + if columns[at].ends_bar { 2 } else { 0 })
 
   var lines = List<Text>()
   if not score.written.title.is_empty() { lines.push(score.written.title) }
   lines.append(score.summary())
-  for row in layout.rows(events, widths, page_width - margin_width) {
+  for row in layout.rows(score.written.events, with_bar_lines, page_width - margin_width) {
+    staff = Staff { columns: columns[row.first..row.end], widths: widths[row.first..row.end] }
     lines.push("")
-    lines.append(row_lines(score, row, columns[row.first..row.end]))
+    lines.append(row_lines(score, staff))
   }
 
   lines.push("")
@@ -47,83 +34,67 @@ pub fn render(score: Score) -> Text {
   lines.join("\n") + "\n"
 }
 
-fn column(events: [Event], at: Size, step: Step, shift: Shift, signs: Signs) -> Column {
-  event = events[at]
-  name = event.note?.name else "rest"
-  beats = beats_text(event.length)
-
+fn column_width(column: Column) -> Int {
   // Longer notes get more room. The least is enough for any fret and a space.
-  room = if event.length < ticks_per_beat {
+  room = if column.event.length < ticks_per_beat {
     4
-  } else if event.length < 2 * ticks_per_beat {
+  } else if column.event.length < 2 * ticks_per_beat {
     6
   } else {
     8
   }
 
-  hand = hand_mark(step, shift, is_shown: shift != :stay)
-  width = max(room, max(name.char_count(), max(beats.size, hand.size)) + 1)
-  Column { name, beats, step, shift, width, ends_bar: ends_bar(events, at), signs }
+  // Every position gets room, since the rows that decide which are shown aren't known yet.
+  longest = max(column.name().char_count(), max(column.beats().size, column.hand_label().size))
+  max(room, longest + 1)
 }
 
-fn row_lines(score: Score, row: Row, columns: [Column]) -> List<Text> {
-  var lines: List<Text> = ["bar {score.written.events[row.first].bar}"]
-  if columns.any(each => each.signs.ending is not none) {
-    lines.push(label_line("ending", columns, at => columns[at].signs.ending?.label else ""))
+fn row_lines(score: Score, staff: Staff) -> List<Text> {
+  columns = staff.columns
+  var lines: List<Text> = ["bar {columns[0].event.bar}"]
+  if columns.any(column => column.signs.ending is not none) {
+    lines.push(label_line("ending", staff, at => columns[at].signs.ending?.label else ""))
   }
 
-  lines.push(label_line("note", columns, at => columns[at].name))
-  lines.push(label_line("beats", columns, at => columns[at].beats))
+  lines.push(label_line("note", staff, at => columns[at].name()))
+  lines.push(label_line("beats", staff, at => columns[at].beats()))
 
   for index, string in score.written.instrument.strings {
-    lines.push(string_line("{index + 1} {string.open.name}", index, columns))
+    lines.push(string_line("{index + 1} {string.open.name}", index, staff))
   }
 
-  lines.push(label_line("finger", columns, at => {
+  lines.push(label_line("finger", staff, at => {
     if columns[at].step is :play(grip) and not grip.is_open() { "{grip.finger}" } else { "" }
   }))
 
-  shown = layout.positions_shown(
-    score.written_steps[row.first..row.end],
-    columns.map(each => each.shift),
-    columns.map(each => each.signs),
-  )
-  lines.push(label_line("hand", columns, at => {
-    hand_mark(columns[at].step, columns[at].shift, shown[at])
-  }))
-
+  shown = layout.positions_shown(columns)
+  lines.push(label_line("hand", staff, at => if shown[at] { columns[at].hand_label() } else { "" }))
   lines
 }
 
-fn hand_mark(step: Step, shift: Shift, is_shown: Bool) -> Text {
-  :play(grip) = step else return ""
-  if not is_shown { return "" }
-  if shift == :awkward { "{grip.position}!" } else { "{grip.position}" }
-}
-
-fn label_line(title: Str, columns: [Column], label: fn(Size) -> Text) -> Text {
+fn label_line(title: Str, staff: Staff, label: fn(Size) -> Text) -> Text {
   var line = title.pad_end(margin_width)
-  for at, each in columns {
-    line.add(label(at).pad_end(each.width))
-    if each.ends_bar { line.add("  ") }
+  for at, column in staff.columns {
+    line.add(label(at).pad_end(staff.widths[at]))
+    if column.ends_bar { line.add("  ") }
   }
 
   line.trim_end()
 }
 
-fn string_line(title: Str, string: Size, columns: [Column]) -> Text {
+fn string_line(title: Str, string: Size, staff: Staff) -> Text {
   var line = title.pad_end(margin_width - 2) + "|-"
-  for each in columns {
-    mark = match each.step {
+  for at, column in staff.columns {
+    mark = match column.step {
       :play(grip) => if grip.string == string { "{grip.fret}" } else { "" }
       :rest => ""
       :unplayable => "?"
     }
 
-    if each.signs.opens { end_with_dots(edit line) }
-    line.add(mark.pad_end(each.width, '-'))
-    if each.signs.closes { end_with_dots(edit line) }
-    if each.ends_bar { line.add("|-") }
+    if column.signs.opens { end_with_dots(edit line) }
+    line.add(mark.pad_end(staff.widths[at], '-'))
+    if column.signs.closes { end_with_dots(edit line) }
+    if column.ends_bar { line.add("|-") }
   }
 
   if line.ends_with("|-") { line.truncate(line.size - 1) }
