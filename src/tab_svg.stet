@@ -11,12 +11,19 @@ const margin = 30
 const staff_left = 90
 const staff_right = page_width - margin
 const bar_padding = 24  // From a bar line to the next note.
+const beat_width = 52   // The room for a note of one beat.
 const string_gap = 24
+const dot_radius = 11  // Of the dot behind a fret's number.
+const band_gap = 2     // From the end of a band to the next dot.
 const above_staff = 62
 const ending_height = 20  // What a row needs above that, if an ending starts in it.
 const below_staff = 76
 const line_height = 20
 const title_row_chars = 30  // This many fit across the page, even if each is a W.
+
+// The most that a summary line's length times its font's size can be. A character takes about 0.65
+// of that size, and the margins are 940 apart.
+const summary_room = 1440
 
 // Repeat signs have their color on each shape, so a tune without them carries no styles for them.
 const ink = "#26221c"
@@ -74,9 +81,10 @@ pub fn render(score: Score) -> Text {
   page.xml()
 }
 
-// A longer note gets more room, though not in proportion, as in printed music.
+// As in printed music, a note's room grows with the square root of its length, up to four beats.
 fn column_width(column: Column) -> Int {
-  for_length = (52 * 52 * min(column.event.length, 4 * ticks_per_beat) / ticks_per_beat).isqrt()
+  length = min(column.event.length, 4 * ticks_per_beat)
+  for_length = (beat_width * beat_width * length / ticks_per_beat).isqrt()
   for_label = 8 * max(column.beats().size, 4) + 4
   max(for_length, for_label) + if column.ends_bar { bar_padding / 2 } else { 0 }
 }
@@ -100,7 +108,9 @@ fn heading(edit parts: List<Html>, score: Score) -> Int {
 
   for line in score.summary() {
     y += line_height
-    size = (1440 / line.char_count()).clamp(1, 14)  // A long tuning shrinks to fit the page.
+
+    // A long tuning shrinks to fit the page.
+    size = (summary_room / line.char_count()).clamp(1, 14)
     parts.push("<text class='left' x='{margin}' y='{y}' font-size='{size}'>{line}</text>\n")
   }
 
@@ -158,7 +168,7 @@ fn ring_band(plucked: Column, staff: Staff, at: Size, end: Size) -> Html {
   } else if staff.column(end - 1).signs.closes {
     staff.edge(end)
   } else {
-    staff.x(end) - 13
+    staff.x(end) - dot_radius - band_gap
   }
 
   y = staff.y(grip.string) - 4
@@ -276,7 +286,7 @@ fn grip_marks(grip: Grip, staff: Staff, x: Int) -> Html {
   }
 
   """
-    <circle class="dot finger{grip.finger}" cx="{x}" cy="{y}" r="11"/>
+    <circle class="dot finger{grip.finger}" cx="{x}" cy="{y}" r="{dot_radius}"/>
     <text class="fret on{grip.finger}" x="{x}" y="{y + 5}">{grip.fret}</text>
     {finger}
     """
@@ -298,8 +308,8 @@ fn draw_hand(edit parts: List<Html>, staff: Staff) {
 
   y = staff.bottom + 41
   for stay in stays {
-    from = staff.x(stay.first) - 11
-    until = staff.x(stay.last) + 11
+    from = staff.x(stay.first) - dot_radius
+    until = staff.x(stay.last) + dot_radius
     column = staff.column(stay.first)
     parts.push("""
       <path class="bracket {column.shift.name}" d="M{from} {y - 5}V{y}H{until}V{y - 5}"/>
