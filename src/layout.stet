@@ -7,7 +7,14 @@ import ./score { Score }
 import ./tune { Tune }
 
 // One written note or rest, and all that's shown of it.
-pub data Column { event: read Event, step: Step, shift: Shift, signs: Signs, ends_bar: Bool }
+pub data Column {
+  event: read Event,
+  beats: Text,
+  step: Step,
+  shift: Shift,
+  signs: Signs,
+  ends_bar: Bool,
+}
 
 pub fn columns_of(score: Score) -> List<Column> {
   events = score.written.events
@@ -15,6 +22,7 @@ pub fn columns_of(score: Score) -> List<Column> {
   signs = find_signs(score.written)
   List.filled_by(events.size, at => Column {
     event: events[at],
+    beats: beats_text(events[at].length),
     step: score.written_steps[at],
     shift: shifts[at],
     signs: signs[at],
@@ -23,7 +31,6 @@ pub fn columns_of(score: Score) -> List<Column> {
 }
 
 pub fn Column.name(self) -> Str { @event.note?.name else "rest" }
-pub fn Column.beats(self) -> Text { beats_text(@event.length) }
 
 // A pressed note's position, with a ! if the hand's shift to it is awkward. It's empty for any
 // other step. `positions_shown` says which of these a row shows.

@@ -35,7 +35,7 @@ const finger_names: List<Text> = ["open string", "1 index", "2 middle", "3 ring"
 // right edge of the last. Its methods take an event's place in the whole tune.
 data Staff { row: Row, columns: [Column], top: Int, bottom: Int, edges: List<Int> }
 
-fn Staff.column(self, at: Size) -> Column { @columns[at - @row.first] }
+fn Staff.column(self, at: Size) -> read Column { @columns[at - @row.first] }
 fn Staff.edge(self, at: Size) -> Int { @edges[at - @row.first] }
 fn Staff.x(self, at: Size) -> Int { @edge(at) + bar_padding }
 fn Staff.y(self, string: Size) -> Int { @top + string * string_gap }
@@ -85,7 +85,7 @@ pub fn render(score: Score) -> Text {
 fn column_width(column: Column) -> Int {
   length = min(column.event.length, 4 * ticks_per_beat)
   for_length = (beat_width * beat_width * length / ticks_per_beat).isqrt()
-  for_label = 8 * max(column.beats().size, 4) + 4
+  for_label = 8 * max(column.beats.size, 4) + 4
   max(for_length, for_label) + if column.ends_bar { bar_padding / 2 } else { 0 }
 }
 
@@ -272,7 +272,7 @@ fn event_marks(staff: Staff, at: Size) -> Html {
 
   """
     <text x="{x}" y="{staff.top - 36}">{column.name()}</text>
-    <text class="faint" x="{x}" y="{staff.top - 20}">{column.beats()}</text>
+    <text class="faint" x="{x}" y="{staff.top - 20}">{column.beats}</text>
     {marks}
     """
 }

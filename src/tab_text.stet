@@ -44,8 +44,9 @@ fn column_width(column: Column) -> Int {
     8
   }
 
-  // Every position gets room, since the rows that decide which are shown aren't known yet.
-  longest = max(column.name().char_count(), max(column.beats().size, column.hand_label().size))
+  // A position is a fret, so it fits whether it's shown or not. Only a ! can make it too wide.
+  hand = if column.shift == :awkward { column.hand_label().size } else { 0 }
+  longest = max(column.name().char_count(), max(column.beats.size, hand))
   max(room, longest + 1)
 }
 
@@ -57,7 +58,7 @@ fn row_lines(score: Score, staff: Staff) -> List<Text> {
   }
 
   lines.push(label_line("note", staff, at => columns[at].name()))
-  lines.push(label_line("beats", staff, at => columns[at].beats()))
+  lines.push(label_line("beats", staff, at => columns[at].beats))
 
   for index, string in score.written.instrument.strings {
     lines.push(string_line("{index + 1} {string.open.name}", index, staff))
