@@ -2,7 +2,8 @@
 import ./fingering { Step }
 import ./hand { grips }
 import ./melody { Event }
-import ./pieces { Held, Piece, random_piece }
+import ./pieces { Held, Piece }
+import ./random_pieces { random_piece, with_open_strings, with_repeats }
 import ./samples { score_of }
 import ./tune { Tune }
 
@@ -53,7 +54,7 @@ fn least_cost(edit steps: List<Step>, options: [List<Step>], piece: Piece, tune:
 
 test "without repeats, the search takes the least effort that has the fewest awkward shifts" {
   for seed in 0..600 {
-    drawn = random_piece(seed, max_strings: 3, max_frets: 16, max_notes: 6).with_open_strings(seed)
+    drawn = with_open_strings(random_piece(seed, max_strings: 3, max_frets: 16, max_notes: 6), seed)
     piece = Piece { ..drawn, reach: 1 + seed % 3 }
     score = score_of(piece.text())
     options = score.played.events.map(event => {
@@ -80,8 +81,8 @@ fn cost_as_played(steps: [Step], order: [Int], played: Piece, tune: Tune) -> Cos
 test "with repeats, the search takes the cheapest fingering that plays open whatever it can" {
   for seed in 0..600 {
     drawn = random_piece(seed, max_strings: 3, max_frets: 16, max_notes: 6)
-    varied = if seed % 2 == 0 { drawn.with_open_strings(seed) } else { drawn }
-    piece = Piece { ..varied, reach: 1 + seed % 3 }.with_repeats(seed, longest: 3)
+    varied = if seed % 2 == 0 { with_open_strings(drawn, seed) } else { drawn }
+    piece = with_repeats(Piece { ..varied, reach: 1 + seed % 3 }, seed, longest: 3)
     score = score_of(piece.text())
     options = score.written.events.map(event => {
       all = every_grip(event, score.played) else return List.filled(1, Step.rest)

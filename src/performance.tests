@@ -1,5 +1,6 @@
 import ./listening { level_at }
-import ./pieces { Piece, Written, random_piece }
+import ./pieces { Piece, Written }
+import ./random_pieces { random_piece }
 import ./samples { leap, one_string, open_g_banjo, score_of }
 
 fn sound_of(text: Str) -> List<F64> {

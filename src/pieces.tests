@@ -1,6 +1,6 @@
-// Random tunes for odd instruments, and a plain model of where their notes are. It uses none of the
-// program's code, so that it can't share a mistake with the parser or the table of frets.
-import random
+// A plain model of a tune: where its notes are, how its signs are followed and which shifts are
+// awkward. It uses none of the program's code, so that it can't share a mistake with the parser,
+// the table of frets or the searches.
 
 pub data Course { open: Int, nut: Int = 0 }
 
@@ -21,10 +21,7 @@ pub data Piece {
   signs: List<Signed> = [],
 }
 
-const sharps: List<Text> = ["C", "C#", "D", "D#", "E", "F", "F#", "G", "G#", "A", "A#", "B"]
-const flats: List<Text> = ["C", "D♭", "D", "Eb", "Fb", "F", "G♭", "Abb", "Ab", "A", "Bb", "B"]
-const lengths: List<Text> = ["1/3", "1/2", "1/2", "1", "3/2", "2", "4", "1/64", "13/2240"]
-const tempos = [1, 60, 97, 100, 120, 240, 300, 600, 1200, 10_000]
+pub const sharps: List<Text> = ["C", "C#", "D", "D#", "E", "F", "F#", "G", "G#", "A", "A#", "B"]
 
 pub fn name_of(pitch: Int, names: [Text] = sharps) -> Text { "{names[pitch % 12]}{pitch / 12 - 1}" }
 
@@ -171,125 +168,4 @@ pub fn Piece.text(self) -> Text {
   neck = "strings: {tuning}\nfrets: {@frets}\nsteps: {steps}"
   capo = if @capo == 0 { "" } else { "capo: {@capo}\n" }
   "{neck}\nreach: {@reach}\n{bars}\ntempo: {@tempo}\n{capo}"
-}
-
-// Most of its notes are somewhere on the neck, and so it usually needs several shifts.
-pub fn random_piece(seed: Int, max_strings: Int, max_frets: Int, max_notes: Int) -> Piece {
-  var rng = random.new(seed)
-  frets = rng.between(1, max_frets)
-  lowest = rng.between(12, max(12, 110 - frets))
-  strings = List.filled_by(rng.between(1, max_strings), _ => Course {
-    open: lowest + rng.below(16),
-    nut: if rng.chance(0.25) { rng.between(0, frets) } else { 0 },
-  })
-
-  steps: List<Int> = match rng.below(4) {
-    0 => [2, 2, 1, 2, 2, 1, 2]
-    1 => List.filled_by(rng.between(1, 4), _ => rng.between(1, 3))
-    else => [1]
-  }
-
-  reach = if rng.chance(0.9) { rng.between(1, 6) } else { rng.between(1, 119) }
-  var piece = Piece { strings, frets, steps, reach, melody: [] }, bar = 1
-  for at in 0..rng.between(max_notes / 2, max_notes) {
-    beats = lengths[rng.below(lengths.size)]
-    if at > 0 and rng.chance(0.1) {
-      piece.melody.push(Written { pitch: none, name: "rest", beats, bar })
-    } else {
-      pitch = random_pitch(edit rng, piece)
-      name = name_of(pitch, if rng.chance(0.5) { sharps } else { flats })
-      piece.melody.push(Written { pitch, name, beats, bar })
-    }
-
-    if rng.chance(0.2) { bar += 1 }
-  }
-
-  piece.tempo = tempos[rng.below(tempos.size)]
-  piece
-}
-
-// Gives half the notes the pitch of an open string, so that a shift often has several in which to
-// travel, and how long it has depends on which of them are pressed.
-pub fn Piece.with_open_strings(take self, seed: Int) -> Piece {
-  var rng = random.new(seed)
-  for edit written in @melody {
-    if rng.chance(0.5) { continue }
-    pitch = @strings[rng.below(@strings.size)].open
-    written = Written { ..written, pitch, name: name_of(pitch) }
-  }
-
-  self
-}
-
-// Puts a capo on, which is usually low on the neck. Most of the notes that it's in the way of move
-// above it.
-pub fn Piece.with_capo(take self, seed: Int) -> Piece {
-  var rng = random.new(seed + 2)
-  highest = if rng.chance(0.7) { min(5, @frets - 1) } else { @frets - 1 }
-  @capo = rng.between(min(1, highest), highest)
-  for at in 0..@melody.size {
-    written = @melody[at]
-    if written.pitch is none or not @frets_for(written.pitch).is_empty() or rng.chance(0.3) {
-      continue
-    }
-
-    pitch = random_pitch(edit rng, self)
-    @melody[at] = Written { ..written, pitch, name: name_of(pitch) }
-  }
-
-  self
-}
-
-// Adds at least one section. Each part of one has up to `longest` notes and rests.
-pub fn Piece.with_repeats(take self, seed: Int, longest: Int) -> Piece {
-  var rng = random.new(seed + 1), at = rng.below(min(3, @melody.size))
-  if at > 0 or rng.chance(0.5) { @signs.push(Signed { at, word: "|:" }) }
-  while at < @melody.size {
-    at = min(at + rng.between(1, longest), @melody.size)
-    has_endings = at + 2 <= @melody.size and rng.chance(0.5)
-    if has_endings {
-      @signs.push(Signed { at, word: "|1" })
-      at = min(at + rng.between(1, longest), @melody.size - 1)
-    }
-
-    if not has_endings and at < @melody.size and rng.chance(0.5) {
-      @signs.push(Signed { at, word: ":|:" })
-    } else {
-      @signs.push(Signed { at, word: if has_endings { ":|2" } else { ":|" } })
-      at += rng.between(1, longest)
-      if at < @melody.size { @signs.push(Signed { at, word: "|:" }) }
-    }
-  }
-
-  for sign in @signs {
-    if not 0 < sign.at < @melody.size or @melody[sign.at].bar != @melody[sign.at - 1].bar {
-      continue
-    }
-
-    for edit written in @melody[sign.at..] { written.bar += 1 }
-  }
-
-  self
-}
-
-fn random_pitch(edit rng: random.Rng, piece: Piece) -> Int {
-  string = rng.below(piece.strings.size)
-  on_neck = piece.pitch_at(string, rng.between(0, piece.frets)) else piece.strings[string].open
-  miss = if rng.chance(0.1) { rng.between(-12, 12) } else { 0 }
-  (on_neck + miss).clamp(12, 131)
-}
-
-// From a diddley bow to a twelve-string with far more frets than any real one.
-pub fn any_piece(seed: Int) -> Piece {
-  if seed % 4 == 0 { random_piece(seed, 2, 119, 24) } else { random_piece(seed, 12, 24, 40) }
-}
-
-pub fn any_piece_with_repeats(seed: Int) -> Piece {
-  piece = if seed % 3 == 0 { any_piece(seed) } else { any_piece(seed).with_open_strings(seed) }
-  piece.with_repeats(seed, longest: 1 + seed % 11)
-}
-
-pub fn any_piece_with_capo(seed: Int) -> Piece {
-  piece = if seed % 5 < 2 { any_piece(seed) } else { any_piece_with_repeats(seed) }
-  piece.with_capo(seed)
 }

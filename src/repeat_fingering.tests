@@ -1,4 +1,5 @@
-import ./pieces { Piece, random_piece }
+import ./pieces { Piece }
+import ./random_pieces { random_piece, with_open_strings, with_repeats }
 import ./samples { score_of }
 
 fn awkward_shifts_chosen(piece: Piece) -> Int {
@@ -10,9 +11,9 @@ test "no fingering that plays each written note one way has fewer awkward shifts
   var shifting = 0, constrained = 0
   for seed in 0..6000 {
     drawn = random_piece(seed, max_strings: 3, max_frets: 16, max_notes: 8)
-    varied = if seed % 3 == 0 { drawn.with_open_strings(seed) } else { drawn }
+    varied = if seed % 3 == 0 { with_open_strings(drawn, seed) } else { drawn }
     piece =
-      Piece { ..varied, reach: min(varied.reach, 3) }.with_repeats(seed, longest: 1 + seed % 4)
+      with_repeats(Piece { ..varied, reach: min(varied.reach, 3) }, seed, longest: 1 + seed % 4)
     fewest = piece.fewest_awkward_as_played()
     expect awkward_shifts_chosen(piece) == fewest
     if fewest > 0 { shifting += 1 }

@@ -1,4 +1,5 @@
-import ./pieces { Held, Piece, any_piece, any_piece_with_repeats }
+import ./pieces { Held, Piece }
+import ./random_pieces { any_piece, any_piece_with_repeats, with_open_strings }
 import ./samples { one_string, open_g_banjo, score_of }
 
 test "a shift is easy after a beat of an open string or silence, and awkward after a pressed note" {
@@ -81,7 +82,7 @@ fn departures(steps: [Step], piece: Piece) -> List<Int> {
 }
 
 test "a pressed note rings until the hand sets off, unless something else stops it" (seed: u32) {
-  piece = each(any_piece(seed).with_open_strings(seed), any_piece_with_repeats(seed))
+  piece = each(with_open_strings(any_piece(seed), seed), any_piece_with_repeats(seed))
   score = score_of(piece.text())
   leaving = departures(score.played_steps, piece.as_played())
   for at, step in score.played_steps {

@@ -1,6 +1,6 @@
 import ./effort { Shift }
-import ./pieces { any_piece, any_piece_with_capo, any_piece_with_repeats }
 import ./player { Action, Dots, Mark, Press, Reading, expect_faithful }
+import ./random_pieces { any_piece, any_piece_with_repeats, each_kind_of_piece }
 import ./samples { leap, one_string, open_g_banjo, score_of }
 
 fn elements(svg: Str, class: Str) -> List<Text> {
@@ -235,12 +235,7 @@ fn read_picture(svg: Str) -> Reading {
 }
 
 test "every row can be played as it's drawn, on any instrument and with any reach" (seed: u32) {
-  piece = each(
-    any_piece(seed),
-    any_piece(seed).with_open_strings(seed),
-    any_piece_with_repeats(seed),
-    any_piece_with_capo(seed),
-  )
+  piece = each_kind_of_piece(seed)
   score = score_of(piece.text())
   expect_faithful(read_picture(render(score)), piece, score)
 }

@@ -1,5 +1,8 @@
-import ./pieces { Piece, any_piece, any_piece_with_capo, any_piece_with_repeats, random_piece }
+import ./pieces { Piece }
 import ./player { Action, Dots, Mark, Press, Reading, expect_faithful }
+import ./random_pieces {
+  each_kind_of_piece, random_piece, with_capo, with_open_strings, with_repeats,
+}
 import ./samples { note, open_g_banjo, score_of }
 
 // Reads the pitches off printed tablature as a player would, from the string lines alone.
@@ -135,12 +138,7 @@ fn read_page(tab: Str) -> Reading {
 }
 
 test "every row can be played as it's printed, on any instrument and with any reach" (seed: u32) {
-  piece = each(
-    any_piece(seed),
-    any_piece(seed).with_open_strings(seed),
-    any_piece_with_repeats(seed),
-    any_piece_with_capo(seed),
-  )
+  piece = each_kind_of_piece(seed)
   score = score_of(piece.text())
   expect_faithful(read_page(render(score)), piece, score)
 }
@@ -164,7 +162,7 @@ test "the printed count and ! marks are the fewest that brute force finds, on an
 test "the printed ! marks are the fewest among many open strings, where the tempo decides" {
   var hurried = 0
   for seed in 0..2000 {
-    piece = random_piece(seed, max_strings: 3, max_frets: 20, max_notes: 8).with_open_strings(seed)
+    piece = with_open_strings(random_piece(seed, max_strings: 3, max_frets: 20, max_notes: 8), seed)
     fewest = piece.fewest_awkward_shifts()
     expect read_page(render(score_of(piece.text()))).marks.count(mark => mark.is_awkward) == fewest
     if fewest > 0 and fewest > Piece { ..piece, tempo: 1 }.fewest_awkward_shifts() { hurried += 1 }
@@ -176,9 +174,9 @@ test "the printed ! marks are the fewest among many open strings, where the temp
 test "the printed count of awkward shifts is the fewest with a capo, with repeats or without" {
   var shifting = 0, blocked = 0
   for seed in 0..600 {
-    drawn = random_piece(seed, max_strings: 3, max_frets: 20, max_notes: 6).with_capo(seed)
+    drawn = with_capo(random_piece(seed, max_strings: 3, max_frets: 20, max_notes: 6), seed)
     plain = Piece { ..drawn, reach: 1 + seed % 3 }
-    piece = if seed % 2 == 0 { plain } else { plain.with_repeats(seed, longest: 3) }
+    piece = if seed % 2 == 0 { plain } else { with_repeats(plain, seed, longest: 3) }
     fewest = piece.fewest_awkward_as_played()
     tab = render(score_of(piece.text()))
     expect read_page(tab).sentences[1].ends_with(", {fewest} awkward.")

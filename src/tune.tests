@@ -1,5 +1,5 @@
 import random
-import ./pieces { any_piece }
+import ./random_pieces { any_piece }
 import ./samples { banjo, open_g_banjo }
 
 test "a tune with every part" {
