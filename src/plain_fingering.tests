@@ -108,7 +108,10 @@ fn fewest_awkward(melody: SmallMelody, strings: SmallStrings, reach: SmallReach)
   piece.fewest_awkward_shifts()
 }
 
-fn awkward_shifts_chosen(melody: SmallMelody, strings: SmallStrings, reach: SmallReach) -> Int {
+// How often the search moves the hand straight after a pressed note. In this small world, those are
+// just the awkward shifts. Every note and rest lasts a beat at 100 a minute, so any that leaves the
+// hand free gives it time for 12 frets, which is more than the neck has.
+fn back_to_back_shifts(melody: SmallMelody, strings: SmallStrings, reach: SmallReach) -> Int {
   instrument = Instrument {
     strings: strings.map(((pitch, nut)) => String { open: Note { pitch, name: "" }, nut }),
     neck: Neck(small_fret_count, [1]),
@@ -130,12 +133,12 @@ fn awkward_shifts_chosen(melody: SmallMelody, strings: SmallStrings, reach: Smal
   awkward
 }
 
-test "no fingering has fewer awkward shifts" (
+test "no fingering of a short melody has fewer awkward shifts" (
   melody: SmallMelody,
   strings: SmallStrings,
   reach: SmallReach,
 ) {
-  expect awkward_shifts_chosen(melody, strings, reach) == fewest_awkward(melody, strings, reach)
+  expect back_to_back_shifts(melody, strings, reach) == fewest_awkward(melody, strings, reach)
 }
 
 // Generated melodies are mostly too short or too easy to need a shift.
@@ -146,7 +149,7 @@ test "no fingering of a melody that leaps about has fewer awkward shifts" {
     melody = List<SmallPitch?>.filled_by(7, _ => rng.between(60, 70))
     reach = rng.between(1, 4)
     fewest = fewest_awkward(melody, strings, reach)
-    expect awkward_shifts_chosen(melody, strings, reach) == fewest
+    expect back_to_back_shifts(melody, strings, reach) == fewest
     if fewest > 0 { shifting += 1 }
   }
 

@@ -22,7 +22,8 @@ test outcome {
   "|: C4\n|: D4 :| :|"                => "line 5: |: can't follow the |: on line 4: a section is |: A :| or |: A |1 B :|2 C"
 }
 
-// The ticket's rules, applied by rewriting. In `shape`, n is a note, and ( ) 1 2 are the signs.
+// The rules under "Repeats and endings" in README.md, applied by rewriting. In `shape`, n is a
+// note, and ( ) 1 2 are the signs.
 fn is_well_formed(shape: Str) -> Bool {
   var left: Text = shape
   while left.contains("nn") { left = left.replace("nn", "n") }

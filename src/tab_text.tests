@@ -1,46 +1,9 @@
-import ./pieces { Piece }
+import ./pieces { Course, Piece }
 import ./player { Action, Dots, Mark, Press, Reading, expect_faithful }
 import ./random_pieces {
   each_kind_of_piece, random_piece, with_capo, with_open_strings, with_repeats,
 }
-import ./samples { note, open_g_banjo, score_of }
-
-// Reads the pitches off printed tablature as a player would, from the string lines alone.
-fn pitches_shown(tab: Str) -> List<Int> {
-  var pitches = List<Int>()
-  for row in tab.split_text("\n\n") {
-    var marks = List<(Int, Int)>()
-    for line in row.lines().filter(each => each.contains("|")) {
-      open = note(line[2..4]).pitch
-      nut = if line.starts_with("5") { 5 } else { 0 }
-      for at in 8..line.size {
-        if not line[at].is_digit() or line[at - 1].is_digit() { continue }
-        fret = line[at..].cut('-').0.to_int() else panic("a fret is a number")
-        marks.push((at, if fret == 0 { open } else { open + fret - nut }))
-      }
-    }
-
-    pitches.append(marks.sorted().map(mark => mark.1))
-  }
-
-  pitches
-}
-
-// D3 to C6, which is the banjo's whole range.
-type BanjoPitch = Int where 50 <= it <= 84
-const names = ["C", "C#", "D", "Eb", "E", "F", "F#", "G", "G#", "A", "Bb", "B"]
-
-test "the printed frets give the written pitches, on lines that fit the page" (
-  melody: List<(BanjoPitch, Bool)>,
-) {
-  words = melody.map(((pitch, has_line)) => {
-    "{names[pitch % 12]}{pitch / 12 - 1}" + if has_line { ":2 |" } else { ":1/3" }
-  })
-
-  tab = render(score_of(open_g_banjo + "G4 " + words.join(" ")))
-  expect pitches_shown(tab) == [67] + melody.map(item => Int(item.0))
-  expect tab.lines().all(line => line.size <= 80)
-}
+import ./samples { open_g_banjo, score_of }
 
 // What's written in this column of a line, up to the next gap.
 fn cell(line: [Char], column: Int) -> Text {
@@ -141,6 +104,47 @@ test "every row can be played as it's printed, on any instrument and with any re
   piece = each_kind_of_piece(seed)
   score = score_of(piece.text())
   expect_faithful(read_page(render(score)), piece, score)
+}
+
+// D3 to C6, which is the banjo's whole range.
+type BanjoPitch = Int where 50 <= it <= 84
+const names = ["C", "C#", "D", "Eb", "E", "F", "F#", "G", "G#", "A", "Bb", "B"]
+
+const banjo = Piece {
+  strings: [
+    Course { open: 62 },
+    Course { open: 59 },
+    Course { open: 55 },
+    Course { open: 50 },
+    Course { open: 67, nut: 5 },
+  ],
+  frets: 22,
+  steps: [1],
+  reach: 4,
+  melody: [],
+}
+
+fn on_banjo(action: Action) -> Int? {
+  match action {
+    :open(string) => banjo.pitch_at(string, 0)
+    :press(press) => banjo.pitch_at(press.string, press.fret)
+    :rest | :missing => none
+  }
+}
+
+test "the printed frets give the written pitches, on lines that fit the page" (
+  melody: List<(BanjoPitch, Bool)>,
+) {
+  words = melody.map(((pitch, has_line)) => {
+    "{names[pitch % 12]}{pitch / 12 - 1}" + if has_line { ":2 |" } else { ":1/3" }
+  })
+
+  tab = render(score_of(open_g_banjo + "G4 " + words.join(" ")))
+  reading = read_page(tab)
+  expect reading.labels.all(labels => labels == ["1 D4", "2 B3", "3 G3", "4 D3", "5 G4"])
+  pitches = reading.marks.map(mark => on_banjo(mark.action) else panic("a fret is shown"))
+  expect pitches == [67] + melody.map(item => Int(item.0))
+  expect tab.lines().all(line => line.size <= 80)
 }
 
 test "the printed count and ! marks are the fewest that brute force finds, on any neck" {
