@@ -102,15 +102,10 @@ pub fn Instrument.places(self, pitch: Pitch) -> List<Place> {
 
   var places = List<Place>()
   for index, string in @strings {
-    invariant if places.is_empty() {
-      every done in 0..index {
-        every fret in 0..@neck.semitones.size { not @sounds(done, fret, pitch) }
-      }
-    }
-
     if @open_pitch(index) == pitch { places.push(Place { string: index, fret: 0 }) }
     wanted = pitch - string.open.pitch + @neck.semitones[string.nut]
     for held in max(string.nut, @capo) + 1..@neck.semitones.size {
+      // If nothing has been found, no earlier fret of this string has the pitch.
       invariant if places.is_empty() {
         every fret in 0..held - @capo { not @sounds(index, fret, pitch) }
       }

@@ -91,7 +91,6 @@ fn cheapest_choices(tune: Tune) -> (List<Size>, List<List<Link>>, ProofOnly<List
     // Each layer so far has the best ways to reach each of its event's grips.
     invariant are_layers(layers, tune)
     invariant layers.size == at + 1 and links.size == at and layers[at] == routes
-    invariant now == start_tick(tune, at)
     invariant every done, kept in links { are_links(kept, layers[done + 1], tune, done) }
 
     timing = Timing { start: now, end: now + event.length, approach }

@@ -214,6 +214,8 @@ proof fn no_fingering_beats_a_layer(
     if rival[at] is :play(played) and grips_for(tune.events[at], tune) is some(options) {
       position = hand_position(rival, end, start)
       prove Grip { ..played, position }.plays(tune.instrument, tune.reach, played.pitch)
+
+      // The search has a grip at the rival's fret and position.
       prove offers(options, played.fret, position)
       found = options.first_where(each => each.fret == played.fret and each.position == position)
       stand_in = layers[at].first_where(each => stands_in(each, rival, tune, at, from))

@@ -32,8 +32,6 @@ proof fn a_detour_is_no_easier(steps: [Step], tune: Tune, from: Int, via: Int, t
   require -1 <= from <= via < to <= tune.events.size
   claim awkward_leap(steps, tune, from, to)
     <= awkward_leap(steps, tune, from, via) + awkward_leap(steps, tune, via, to)
-
-  prove start_tick(tune, via) <= start_tick(tune, via + 1) <= start_tick(tune, to)
 }
 
 proof fn no_fingering_avoids_the_forced_shifts(steps: [Step], tune: Tune, end: Int) {
